@@ -1,0 +1,20 @@
+# Notes
+
+## Open questions
+- **Is an "area" a rectangle?** It's taken to be a range of latitude by a range of longitude. The
+  outline of a district can't be given.
+- **How is a seedling named?** By a tag, a whole number that the coordinators choose. Position and
+  day won't do, since one GPS reading often serves many seedlings.
+- **What is "sufficiently balanced"?** Neither half keeps more than two thirds of the page's
+  entries, and a box that's cut counts in both. If no cut manages that, only the closest qualify.
+- **Can a wrong position or day be corrected?** Not today. The spec has no moving or removing.
+
+## Rules that must always hold
+1. Child boxes cover their parent exactly, with no overlap.
+2. A count for any area and period is what we'd get by checking every seedling.
+3. Among the sufficiently balanced cuts that it considers, the engine picks one that forces the
+   fewest splits below.
+4. After a kill, a power cut or a disk failure, a command's work is all there or not there at all,
+   however far its splits cascaded. Once it has reported success, it's all there.
+5. No seedling is counted twice, even if we repeat a command or two of us work at once.
+6. A damaged page is reported, and never counted.
