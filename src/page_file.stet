@@ -1,0 +1,138 @@
+// A file of checksummed pages, with a journal that changes any number of them all at once.
+//
+// A change is made at the moment that its journal is saved. The journal's pages are then copied
+// into the file, and it's removed. If that's interrupted, readers see the file through the journal,
+// and the next writer finishes the copy.
+import bytes { Anywhere, Bytes }
+import crc
+import io
+
+const page_size = 4096
+
+// A page is its body's size in 2 bytes, a checksum in 4, the body, and then zeros.
+pub const max_body_size = page_size - 6
+
+pub type Damaged = page(Size) | journal | length
+
+data Journal { old_count: Size, new_count: Size, bodies: Map<Size, List<u8>> }
+
+Journal is Bytes { is_saved = true }
+
+pub type PageFile {
+  folder: Path,
+  file: io.File,
+  pending: Journal,  // What has been written, but may not be in the file yet.
+  _lock: io.Lock,
+}
+
+// The seed is a page's number, so that a page in the wrong place fails its check.
+fn with_checksum(seed: Size, body: [u8]) -> List<u8> {
+  concat([crc.crc32c(u32.wrap(seed), body).le_bytes(), body])
+}
+
+fn verified(seed: Size, checked: [u8]) -> [u8]? {
+  checksum = try checked.le32(0)
+  if checksum == crc.crc32c(u32.wrap(seed), checked[4..]) { checked[4..] } else { none }
+}
+
+fn to_image(page: Size, body: [u8]) -> List<u8> {
+  require body.size <= max_body_size
+
+  var image = concat([u16(body.size).le_bytes(), with_checksum(page, body)])
+  image.grow_to(page_size, 0)
+  image
+}
+
+fn from_image(page: Size, image: [u8]) -> [u8]? {
+  size = Int(try image.le16(0))
+  verified(page, try image.slice(2, 6 + size))
+}
+
+fn no_changes(count: Size) -> Journal {
+  Journal { old_count: count, new_count: count, bodies: Map() }
+}
+
+fn read_journal(folder: Path) -> Journal? {
+  saved = io.read("{folder}/journal") catch io.Error { reason: :missing, .. } { return none }
+  body = verified(0, saved) else fail Damaged.journal
+  bytes.try_decode<Journal>(body) else fail Damaged.journal
+}
+
+// Makes a file that has these pages. It fails if the folder has one already.
+pub fn create(folder: Path, bodies: [List<u8>]) {
+  io.make_folders(folder)
+  _lock = io.lock("{folder}/")
+
+  // Another file's journal would be replayed over the new one.
+  if io.exists("{folder}/journal") { fail io.error("{folder}/journal", :exists) }
+  var images = List<u8>()
+  for page, body in bodies { images.append(to_image(page, body)) }
+  io.save_new("{folder}/pages", images)
+}
+
+pub fn PageFile.open_to_read(folder: Path) -> PageFile {
+  lock = io.lock("{folder}/", shared: true)
+  PageFile.of(folder, io.open("{folder}/pages"), lock)
+}
+
+pub fn PageFile.open_to_write(folder: Path) -> PageFile {
+  lock = io.lock("{folder}/")
+  var pages = PageFile.of(folder, io.open_to_write("{folder}/pages", create: false), lock)
+
+  // This saves any journal again, since its writer may have been killed before it was durable.
+  pages.commit()
+  pages
+}
+
+fn PageFile.of(folder: Path, take file: io.File, take lock: io.Lock) -> PageFile {
+  pending = read_journal(folder) else no_changes(file.size() / page_size)
+  PageFile { folder, file, pending, _lock: lock }
+}
+
+pub fn PageFile.page_count(self) -> Size { @pending.new_count }
+
+pub fn PageFile.read<T: Bytes<Anywhere> + Owned>(self, page: Size) -> T {
+  if @pending.bodies.get(page) is some(body) {
+    return bytes.try_decode<T>(body) else fail Damaged.page(page)
+  }
+
+  if page >= @pending.old_count { fail Damaged.length }
+  image = @file.read_exact(page * page_size, page_size) else fail Damaged.length
+  body = from_image(page, image) else fail Damaged.page(page)
+  bytes.try_decode<T>(body) else fail Damaged.page(page)
+}
+
+// Returns the number of a new page, which has to be written before the commit.
+pub fn PageFile.allocate(edit self) -> Size {
+  @pending.new_count += 1
+  @pending.new_count - 1
+}
+
+// Nothing reaches the disk until the commit.
+pub fn PageFile.write<T: Bytes<Anywhere>>(edit self, page: Size, contents: T) {
+  require page < @page_count()
+
+  body = bytes.encode(contents)
+  if body.size > max_body_size { panic("each kind of page has a capacity that fits") }
+  @pending.bodies[page] = body
+}
+
+pub fn PageFile.commit(edit self) {
+  // The file isn't touched until the journal is saved, which stays until the file is synced.
+  claim before io.File.resize(_, _) { io.save returned _ }
+  claim before io.File.write_at(_, _, _) { io.save returned _ and io.File.sync never called }
+  claim before io.remove(_, _) { io.File.sync returned _ }
+
+  if @pending.bodies.is_empty() { return }
+  io.save("{@folder}/journal", with_checksum(0, bytes.encode(@pending)))
+
+  // A new block whose sync once failed may never be saved again, unless it's cut off first.
+  @file.resize(@pending.old_count * page_size)
+  for page in @pending.bodies.keys().sorted() {
+    @file.write_at(page * page_size, to_image(page, @pending.bodies[page]))
+  }
+
+  @file.sync()
+  io.remove("{@folder}/journal")
+  @pending = no_changes(@page_count())
+}
