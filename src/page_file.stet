@@ -12,6 +12,9 @@ const page_size = 4096
 // A page is its body's size in 2 bytes, a checksum in 4, the body, and then zeros.
 pub const max_body_size = page_size - 6
 
+// The number of entries that a page may hold before it splits.
+pub type Capacity = Int where it >= 4
+
 pub type Damaged = page(Size) | journal | length
 
 data Journal { old_count: Size, new_count: Size, bodies: Map<Size, List<u8>> }

@@ -4,7 +4,7 @@ import ./branch { Branch, Halves, Link }
 import ./choice
 import ./leaf { Leaf }
 import ./page_cache { PageCache }
-import ./page_file { Damaged, PageFile }
+import ./page_file { Capacity, Damaged, PageFile }
 import ./space { Cut, Point }
 import ./totals { Update }
 import ./tree { Tree }
@@ -12,9 +12,6 @@ import ./tree { Tree }
 // The most entries that fit on a page, however large their numbers are.
 const max_spots = 72
 const max_children = 44
-
-// A lower limit on every page's entries, which makes a deeper tree.
-pub type Capacity = Int where it >= 4
 
 pub type TreeEditor {
   root: Link,

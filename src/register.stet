@@ -1,0 +1,121 @@
+// Every seedling by its tag, in a B+ tree. The K-D-B tree has only totals, so this is what says
+// where a seedling stands when it's marked, and whether it has been recorded before.
+import bytes { Bytes }
+import ./page_cache { PageCache }
+import ./page_file { Capacity, PageFile }
+import ./space { Point }
+import ./totals { Status }
+
+// The most entries that fit on a page, however large their numbers are.
+const max_entries = 120
+
+pub type Tag = Int where it >= 0
+pub data Seedling { tag: Tag, point: Point, status: Status }
+
+// Both kinds are sorted by tag.
+pub type Node = seedlings(List<Seedling>) | directory(List<Section>)
+
+// A page that has the tags from `first` up to the next section's.
+pub data Section { first: Tag, page: Size }
+
+pub Node is Bytes { is_saved = true }
+
+pub type Register { root: Size, capacity: Capacity, nodes: PageCache<Node> }
+
+pub fn Register.new(root: Size, capacity: Capacity?) -> Register {
+  Register { root, capacity: min(capacity else max_entries, max_entries), nodes: PageCache() }
+}
+
+pub fn Register.find(edit self, pages: PageFile, tag: Tag) -> Seedling? {
+  var page = @root
+  loop {
+    @nodes.load(page, () => pages.read<Node>(page))
+    match @nodes.get(page) {
+      :directory(sections) => page = sections[section_of(sections, tag)].page
+      :seedlings(seedlings) => {
+        nearest = try seedlings.get(place_of(seedlings, tag))
+        return if nearest.tag == tag { nearest } else { none }
+      }
+    }
+  }
+}
+
+fn section_of(sections: [Section], tag: Tag) -> Int {
+  sections.partition_point(section => section.first <= tag) - 1
+}
+
+fn place_of(seedlings: [Seedling], tag: Tag) -> Int {
+  seedlings.partition_point(seedling => seedling.tag < tag)
+}
+
+// Adds the seedling, or replaces the one that has its tag.
+pub fn Register.put(edit self, edit pages: PageFile, seedling: Seedling) {
+  added = @put_below(edit pages, @root, seedling, is_last: true) else return
+  sections = [Section { first: 0, page: @root }, added]
+  @root = pages.allocate()
+  @nodes.put(@root, :directory(sections))
+}
+
+// Returns the new page, if this one had to split. `is_last` says that it ends its level.
+fn Register.put_below(
+  edit self,
+  edit pages: PageFile,
+  page: Size,
+  seedling: Seedling,
+  is_last: Bool,
+) -> Section? {
+  @nodes.load(page, () => pages.read<Node>(page))
+  var at = 0
+  if @nodes.get(page) is :directory(sections) {
+    at = section_of(sections, seedling.tag) + 1
+    (child, is_last_child) = (sections[at - 1].page, is_last and at == sections.size)
+    added = try @put_below(edit pages, child, seedling, is_last_child)
+    if edit @nodes.change(page) is :directory(changed) { changed.insert(at, added) }
+  } else if edit @nodes.change(page) is :seedlings(seedlings) {
+    at = place_of(seedlings, seedling.tag)
+    if seedlings.get(at)?.tag == seedling.tag {
+      seedlings[at] = seedling
+    } else {
+      seedlings.insert(at, seedling)
+    }
+  }
+
+  size = @nodes.get(page).entry_count()
+  if size <= @capacity { return none }
+
+  // Tags usually rise, and halving would then leave every page half empty for good.
+  kept = if is_last and at == size - 1 { at } else { size / 2 }
+  (first, rest) = @nodes.change(page).split_off(kept)
+  new_page = pages.allocate()
+  @nodes.put(new_page, rest)
+  Section { first, page: new_page }
+}
+
+fn Node.entry_count(self) -> Size {
+  match self {
+    :seedlings(seedlings) => seedlings.size
+    :directory(sections) => sections.size
+  }
+}
+
+// Removes the entries from `at` on, and returns them with their first tag.
+fn Node.split_off(edit self, at: Int) -> (Tag, Node) {
+  match edit self {
+    :seedlings(seedlings) => (seedlings[at].tag, :seedlings(seedlings.split_off(at)))
+    :directory(sections) => (sections[at].first, :directory(sections.split_off(at)))
+  }
+}
+
+// Writes the changed pages, and returns the root's number.
+pub fn Register.finish(take self, edit pages: PageFile) -> Size {
+  page_cache.write_changes(take @nodes, edit pages)
+  @root
+}
+
+// Visits the saved seedlings under this page, in the order of their tags.
+pub fn for_each(pages: PageFile, page: Size, visit: fn(Seedling)) {
+  match pages.read<Node>(page) {
+    :seedlings(seedlings) => for seedling in seedlings { visit(seedling) }
+    :directory(sections) => for section in sections { for_each(pages, section.page, visit) }
+  }
+}
