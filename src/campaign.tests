@@ -1,0 +1,110 @@
+import system { FakeDisk }
+import ./samples { cube, point }
+
+with Fs, Disk, FileInfo, FileControl = FakeDisk.new()
+
+type Near = Int where 0 <= it <= 5
+type FewTags = Int where 0 <= it < 60
+type Step = plant(FewTags, Near, Near, Near) | mark(FewTags, Status)
+
+fn take_step(step: Step) {
+  change("db", (edit draft) => {
+    _ = match step {
+      :plant(tag, latitude, longitude, day) => draft.plant(tag, point(latitude, longitude, day))
+      :mark(tag, status) => draft.mark(tag, status)
+    }
+  })
+}
+
+test "the campaign agrees with a plain list" (steps: List<Step>, low: Near, width: Near) {
+  create("db", 4)
+  var model = Map<Int, Seedling>()
+  opening = List.filled_by(30, tag => Step.plant(tag, tag % 6, tag % 5, tag / 6))
+  for step in opening + steps {
+    match step {
+      :plant(tag, latitude, longitude, day) => {
+        place = point(latitude, longitude, day)
+        if not model.has(tag) {
+          model[tag] = Seedling { tag, point: place, status: :unchecked }
+        }
+
+        if model[tag].point == place {
+          take_step(step)
+        } else {
+          expect take_step(step) fails Refusal.tag_taken(_)
+        }
+      }
+      :mark(tag, status) if model.has(tag) => {
+        take_step(step)
+        model[tag].status = status
+      }
+      :mark(_, _) => expect take_step(step) fails Refusal.unknown_tag(_)
+    }
+  }
+
+  saved = Snapshot.open("db")
+  var inside = List<Status>()
+  for tag, seedling in model {
+    expect saved.find(tag) == seedling
+    Point { latitude, longitude, day } = seedling.point
+    if [latitude, longitude, day].all(at => low <= at <= low + width) {
+      inside.push(seedling.status)
+    }
+  }
+
+  counted = saved.count(cube(low, low + width))
+  for status in Status.all {
+    expect counted.having(status) == inside.count(its => its == status)
+  }
+}
+
+test "far more seedlings than a page holds can share a position and a day" {
+  create("db", 4)
+  change("db", (edit draft) => {
+    for tag in 0..100 { _ = draft.plant(tag, point(1, 1, 1)) }
+    for tag in 0..30 { _ = draft.mark(tag, :survived) }
+  })
+
+  expect Snapshot.open("db").count(cube(1, 1)) == Totals { unchecked: 70, survived: 30 }
+}
+
+test "the corners of the space are counted" {
+  create("db", 4)
+  var corners = List<Point>()
+  for a in [everywhere.low, everywhere.high] {
+    for b in [everywhere.low, everywhere.high] {
+      for c in [everywhere.low, everywhere.high] {
+        corners.push(point(a.latitude, b.longitude, c.day))
+      }
+    }
+  }
+
+  change("db", (edit draft) => for tag, corner in corners { _ = draft.plant(tag, corner) })
+  saved = Snapshot.open("db")
+  for corner in corners {
+    expect saved.count(Bounds { low: corner, high: corner }).planted() == 1
+  }
+}
+
+test "a change that's refused halfway saves nothing" {
+  create("db", 4)
+  expect change(
+    "db",
+    (edit draft) => for at in 0..21 { _ = draft.plant(at % 20, point(at, 0, 0)) },
+  ) fails Refusal.tag_taken(_)
+  expect Snapshot.open("db").count(everywhere) == Totals {}
+}
+
+test "a file that has been cut short is refused" {
+  create("db", none)
+  Fs.files["db/pages"].truncate(10_000)
+  expect Snapshot.open("db") fails Damaged.length
+}
+
+test "a page whose last write was lost is refused, though its checksum is right" {
+  create("db", none)
+  stale = copy Fs.files["db/pages"][4096..8192]
+  take_step(:plant(1, 1, 1, 1))
+  Fs.files["db/pages"][4096..8192].copy_from(stale)
+  expect Snapshot.open("db").count(cube(0, 5)) fails Damaged.page(1)
+}
