@@ -1,5 +1,6 @@
 // The command that drives the engine.
 import cli
+import csv
 import io
 import system
 import time
@@ -7,6 +8,7 @@ import ./campaign { Refusal, Snapshot }
 import ./notation { Latitude, Longitude }
 import ./page_file { Capacity, Damaged }
 import ./register { Tag }
+import ./sheets
 import ./space { Bounds, Point, everywhere }
 import ./totals { Status }
 
@@ -20,6 +22,10 @@ type Command =
   | plant(tag: Tag, latitude: Latitude, longitude: Longitude, day: time.Date)
   // say whether a seedling survived
   | mark(tag: Tag, status: Status)
+  // record all of a CSV file's seedlings: tag,latitude,longitude,day
+  | load(file: cli.File)
+  // mark all of a CSV file's seedlings: tag,status
+  | survey(file: cli.File)
   // print a seedling's record
   | show(tag: Tag)
   // count the seedlings in an area and a period, edges included
@@ -75,6 +81,13 @@ fn Query.area(self) -> Bounds {
   Bounds { low, high }
 }
 
+fn record_sheet(folder: Path, kind: sheets.Kind, file: Path) {
+  sheet = io.read_text(file)
+  var summary = sheets.Summary {}
+  campaign.change(folder, (edit draft) => summary = sheets.record(edit draft, kind, sheet))
+  Console.print("{summary.recorded} recorded, {summary.repeated} already known")
+}
+
 fn run(folder: Path, command: Command) {
   match command {
     :init(init) => campaign.create(folder, init.capacity)
@@ -83,6 +96,8 @@ fn run(folder: Path, command: Command) {
       campaign.change(folder, (edit draft) => _ = draft.plant(tag, point))
     }
     :mark(tag, status) => campaign.change(folder, (edit draft) => _ = draft.mark(tag, status))
+    :load(file) => record_sheet(folder, :plantings, file.path())
+    :survey(file) => record_sheet(folder, :survey, file.path())
     :show(tag) => Console.print(notation.seedling_text(Snapshot.open(folder).find(tag)))
     :count(query) => Console.print(notation.totals_text(Snapshot.open(folder).count(query.area())))
   }
@@ -120,6 +135,11 @@ fn main() -> u8 {
   run(options.folder.path(), options.command) catch failure {
     return match failure {
       Refusal(refusal) => report(:refused, refusal_text(refusal))
+      sheets.RefusedRow(row) => report(:refused, "line {row.line}: {refusal_text(row.refusal)}")
+      sheets.MissingColumn(column) =>
+        report(:refused, "the sheet has no column named {column.name}")
+      csv.ParseError(e) => report(:refused, "{e}")
+      csv.RecordError(e) => report(:refused, "{e}")
       Backward(range) => report(:bad_arguments, range.message)
       io.Error(e) => report(:file_failed, "{e}")
       Damaged(damage) => report(:damaged, damage_text(damage))

@@ -1,0 +1,57 @@
+// Reads field sheets, which are CSV files whose first row names their columns.
+import csv
+import time
+import ./campaign { Change, Refusal }
+import ./notation { Latitude, Longitude }
+import ./register { Tag }
+import ./totals { Status }
+
+data Planting is csv.Csv { tag: Tag, latitude: Latitude, longitude: Longitude, day: time.Date }
+data Mark is csv.Csv { tag: Tag, status: Status }
+
+pub type Kind = plantings | survey
+
+// `repeated` counts the rows that said only what the campaign knew.
+pub data Summary { recorded: Size = 0, repeated: Size = 0 }
+
+pub data RefusedRow { line: Size, refusal: Refusal }
+pub data MissingColumn { name: Text }
+
+pub fn record(edit draft: Change, kind: Kind, sheet: Str) -> Summary {
+  var rows = csv.named_reader(sheet, ','), summary = Summary {}
+
+  // Otherwise a single row with no header would pass for an empty sheet.
+  for name in kind.columns() {
+    if not rows.names.has(name) { fail MissingColumn { name } }
+  }
+
+  while rows.next() {
+    is_new = record_row(edit draft, kind, rows) catch Refusal(refusal) {
+      fail RefusedRow { line: rows.line, refusal }
+    }
+
+    if is_new { summary.recorded += 1 } else { summary.repeated += 1 }
+  }
+
+  summary
+}
+
+fn Kind.columns(self) -> List<Text> {
+  match self {
+    :plantings => csv.column_names<Planting>()
+    :survey => csv.column_names<Mark>()
+  }
+}
+
+fn record_row(edit draft: Change, kind: Kind, rows: csv.Reader) -> Bool {
+  match kind {
+    :plantings => {
+      row = rows.decode<Planting>()
+      draft.plant(row.tag, notation.to_point(row.latitude, row.longitude, row.day))
+    }
+    :survey => {
+      row = rows.decode<Mark>()
+      draft.mark(row.tag, row.status)
+    }
+  }
+}
