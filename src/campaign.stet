@@ -1,6 +1,7 @@
-// The storage engine: one campaign's tree and register, kept in step in one file of pages.
+// The storage engine: one campaign's tree, register and history, kept in step in one file of pages.
 import bytes { Bytes }
 import ./branch { Link }
+import ./history
 import ./leaf { Leaf }
 import ./page_file { Capacity, Damaged, PageFile }
 import ./register { Register, Seedling, Tag }
@@ -11,7 +12,13 @@ import ./tree_editor { TreeEditor }
 
 const header_page = 0
 
-pub data Header { capacity: Capacity?, page_count: Size, tree: Tree, register_root: Size }
+pub data Header {
+  capacity: Capacity?,
+  page_count: Size,
+  tree: Tree,
+  register_root: Size,
+  history_end: Size? = none,
+}
 
 Header is Bytes { is_saved = true }
 
@@ -49,8 +56,17 @@ pub fn Snapshot.find(self, tag: Tag) -> Seedling {
   tags.find(@pages, tag) else fail Refusal.unknown_tag(tag)
 }
 
+pub fn Snapshot.splits(self) -> List<history.Entry> {
+  history.read_all(@pages, @header.history_end)
+}
+
 // A change that's being put together in memory.
-pub type Change { pages: PageFile, tree: TreeEditor, register: Register }
+pub type Change {
+  pages: PageFile,
+  tree: TreeEditor,
+  register: Register,
+  splits: List<history.Entry> = [],
+}
 
 // Saves all that `work` does, or nothing if it fails.
 pub fn change<E>(folder: Path, work: fn(edit Change) fails E) {
@@ -67,6 +83,7 @@ pub fn change<E>(folder: Path, work: fn(edit Change) fails E) {
   var pages = take draft.pages, after = copy before
   after.tree = (take draft.tree).finish(edit pages)
   after.register_root = (take draft.register).finish(edit pages)
+  after.history_end = history.append(edit pages, before.history_end, draft.splits)
   after.page_count = pages.page_count()
   if after != before { pages.write(header_page, after) }
   pages.commit()
@@ -82,7 +99,8 @@ pub fn Change.plant(edit self, tag: Tag, point: Point) -> Bool {
     return false
   }
 
-  @tree.apply(edit @pages, point, Update { before: none, after: :unchecked })
+  cascade = @tree.apply(edit @pages, point, Update { before: none, after: :unchecked })
+  for split in cascade { @splits.push(history.Entry { tag, split }) }
   @register.put(edit @pages, Seedling { tag, point, status: :unchecked })
   true
 }
@@ -91,7 +109,7 @@ pub fn Change.plant(edit self, tag: Tag, point: Point) -> Bool {
 pub fn Change.mark(edit self, tag: Tag, status: Status) -> Bool {
   known = @register.find(@pages, tag) else fail Refusal.unknown_tag(tag)
   if known.status == status { return false }
-  @tree.apply(edit @pages, known.point, Update { before: known.status, after: status })
+  _ = @tree.apply(edit @pages, known.point, Update { before: known.status, after: status })
   @register.put(edit @pages, Seedling { ..known, status })
   true
 }

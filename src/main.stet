@@ -30,6 +30,8 @@ type Command =
   | show(tag: Tag)
   // count the seedlings in an area and a period, edges included
   | count(Query)
+  // print every split so far, and those that it forced
+  | cascades
 
 data Init {
   capacity: Capacity?,  // split any page with more than N entries, even if they fit
@@ -100,6 +102,10 @@ fn run(folder: Path, command: Command) {
     :survey(file) => record_sheet(folder, :survey, file.path())
     :show(tag) => Console.print(notation.seedling_text(Snapshot.open(folder).find(tag)))
     :count(query) => Console.print(notation.totals_text(Snapshot.open(folder).count(query.area())))
+    :cascades => {
+      splits = Snapshot.open(folder).splits()
+      for entry in splits { Console.print(notation.split_text(entry)) }
+    }
   }
 }
 

@@ -103,3 +103,42 @@ test "a sheet with a mistake is refused whole" with scenarios {
     expect output_of("count") == "3 planted, 1 survived, 1 died, 1 unchecked\n"
   })
 }
+
+// Seedlings along a road that runs northeast, one for each day. No even cut misses every box.
+fn road_sheet(first: Int, last: Int) -> Text {
+  var sheet = "tag,latitude,longitude,day,status\n"
+  for tag in first..=last {
+    day = time.Date.from_day_number(20_600 + tag)
+    sheet.add("{tag},9.{tag.zero_pad(3)},38.{tag.zero_pad(3)},{day},survived\n")
+  }
+
+  sheet
+}
+
+// The root is full, and the road's next seedling sets off a cascade.
+fn with_full_root(scene: fn()) {
+  scenarios.run(main, autostart: false, () => {
+    scenarios.write_file("road", road_sheet(1, 36))
+    scenarios.write_file("more", road_sheet(37, 38))
+    for command in ["init --capacity 8", "load road"] { _ = output_of(command) }
+    scene()
+  })
+}
+
+test "a cascade is recorded, upward and then downward" with scenarios {
+  with_full_root(() => {
+    before = output_of("cascades")
+    _ = output_of("load more")
+
+    // No cut of these nine boxes leaves fewer than seven in a half. The others that leave seven
+    // force three or four splits.
+    expect output_of("cascades").trim_prefix(before).lines() == [
+      "seedling 37: page 14 (level 0) split off page 17 at longitude 38.033,"
+        + " 4 | 5 entries, 3 cuts weighed, 0 forced",
+      "seedling 37: page 4 (level 1) split off page 18 at latitude 9.017,"
+        + " 4 | 7 entries, 8 cuts weighed, 2 forced",
+      "  forced: page 3 (level 0) split off page 19",
+      "  forced: page 7 (level 0) split off page 20",
+    ]
+  })
+}

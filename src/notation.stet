@@ -1,7 +1,8 @@
 // How people write the engine's values: degrees with a decimal point, and days as 2026-07-17.
 import time
+import ./history
 import ./register { Seedling }
-import ./space { Point }
+import ./space { Cut, Point }
 import ./totals { Totals }
 
 type Degrees = Decimal(7)
@@ -49,6 +50,21 @@ pub fn seedling_text(seedling: Seedling) -> Text {
 
 pub fn totals_text(sum: Totals) -> Text {
   "{sum.planted()} planted, {sum.survived} survived, {sum.died} died, {sum.unchecked} unchecked"
+}
+
+fn cut_text(cut: Cut) -> Text {
+  "{cut.axis.name} {if cut.axis is :day { date(cut.at) } else { degrees(cut.at) }}"
+}
+
+pub fn split_text(entry: history.Entry) -> Text {
+  split = entry.split
+  page = "page {split.page} (level {split.level})"
+  match split.cause {
+    :overflow(decision) => "seedling {entry.tag}: {page} split off page {split.new_page}"
+      + " at {cut_text(split.cut)}, {decision.low} | {decision.high} entries,"
+      + " {decision.considered.with_noun("cut", "cuts")} weighed, {decision.forced} forced"
+    :forced => "  forced: {page} split off page {split.new_page}"
+  }
 }
 
 test "a latitude reads back as it's printed" (latitude: Latitude) {

@@ -2,6 +2,7 @@
 // upward. A branch's cut also splits each page below it that's in its way, and so on downward.
 import ./branch { Branch, Halves, Link }
 import ./choice
+import ./history { Cause, Decision, Split }
 import ./leaf { Leaf }
 import ./page_cache { PageCache }
 import ./page_file { Capacity, Damaged, PageFile }
@@ -20,6 +21,7 @@ pub type TreeEditor {
   branch_capacity: Capacity,
   leaves: PageCache<Leaf>,
   branches: PageCache<Branch>,
+  cascade: List<Split> = [],  // The splits of the update that's under way.
 }
 
 pub fn TreeEditor.new(saved: Tree, capacity: Capacity?) -> TreeEditor {
@@ -33,8 +35,14 @@ pub fn TreeEditor.new(saved: Tree, capacity: Capacity?) -> TreeEditor {
   }
 }
 
-// Records a seedling's planting, or its new status.
-pub fn TreeEditor.apply(edit self, edit pages: PageFile, point: Point, update: Update) {
+// Records a seedling's planting, or its new status. Returns the splits that it caused, with each
+// overflow followed by those that it forced.
+pub fn TreeEditor.apply(
+  edit self,
+  edit pages: PageFile,
+  point: Point,
+  update: Update,
+) -> List<Split> {
   if @apply_below(edit pages, @root, @level, point, update) is some(halves) {
     @root.page = pages.allocate()
     @level += 1
@@ -42,6 +50,7 @@ pub fn TreeEditor.apply(edit self, edit pages: PageFile, point: Point, update: U
   }
 
   @root.totals.apply(update)
+  replace(edit @cascade, [])
 }
 
 // Writes the changed pages, and returns the tree that they make.
@@ -75,8 +84,8 @@ fn TreeEditor.apply_below(
 
   capacity = if level == 0 { @leaf_capacity } else { @branch_capacity }
   if @entry_count(link, level) <= capacity { return none }
-  chosen = @choose_cut(pages, link, level)
-  @split(edit pages, link, level, chosen.cut)
+  (cut, decision) = @choose_cut(pages, link, level)
+  @split(edit pages, link, level, cut, :overflow(decision))
 }
 
 fn TreeEditor.load(edit self, pages: PageFile, link: Link, level: Size) {
@@ -95,7 +104,7 @@ fn TreeEditor.entry_count(self, link: Link, level: Size) -> Size {
   }
 }
 
-fn TreeEditor.choose_cut(edit self, pages: PageFile, link: Link, level: Size) -> choice.Candidate {
+fn TreeEditor.choose_cut(edit self, pages: PageFile, link: Link, level: Size) -> (Cut, Decision) {
   candidates = if level == 0 {
     @leaves.get(link.page).candidates()
   } else {
@@ -103,7 +112,8 @@ fn TreeEditor.choose_cut(edit self, pages: PageFile, link: Link, level: Size) ->
     full.candidates(cut => @forced_by(cut, pages, link, level))
   }
 
-  choice.choose(candidates, @entry_count(link, level))
+  choice.Candidate { cut, low, high, forced } = choice.choose(candidates, @entry_count(link, level))
+  (cut, Decision { considered: candidates.size, low, high, forced })
 }
 
 // How many pages below this one are in the cut's way. It needn't read any leaf.
@@ -119,9 +129,17 @@ fn TreeEditor.forced_by(edit self, cut: Cut, pages: PageFile, link: Link, level:
 }
 
 // The low half keeps the page, and the high half gets a new one.
-fn TreeEditor.split(edit self, edit pages: PageFile, link: Link, level: Size, cut: Cut) -> Halves {
+fn TreeEditor.split(
+  edit self,
+  edit pages: PageFile,
+  link: Link,
+  level: Size,
+  cut: Cut,
+  cause: Cause,
+) -> Halves {
   @load(pages, link, level)
   new_page = pages.allocate()
+  @cascade.push(Split { page: link.page, new_page, level, cut, cause })
   if level == 0 {
     (low, high) = @leaves.get(link.page).split(cut)
     return Halves { cut, low: @put_leaf(link.page, low), high: @put_leaf(new_page, high) }
@@ -129,7 +147,7 @@ fn TreeEditor.split(edit self, edit pages: PageFile, link: Link, level: Size, cu
 
   for at, child in copy @branches.get(link.page).children {
     if not child.bounds.straddles(cut) { continue }
-    halves = @split(edit pages, child, level - 1, cut)
+    halves = @split(edit pages, child, level - 1, cut, :forced)
     @branches.change(link.page).replace_child(at, halves)
   }
 

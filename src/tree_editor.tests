@@ -32,12 +32,12 @@ fn plant(pattern: Pattern, seed: u64, count: Size, capacity: Capacity) -> Plot {
   var editor = TreeEditor(Tree { root, level: 0 }, capacity), seedlings = List<(Point, Status)>()
   for index in 0..count {
     place = pattern.place(edit rng, index)
-    editor.apply(edit pages, place, Update { before: none, after: :unchecked })
+    _ = editor.apply(edit pages, place, Update { before: none, after: :unchecked })
     seedlings.push((place, :unchecked))
 
     at = rng.below(seedlings.size)
     after = Status.all[rng.below(3)]
-    editor.apply(edit pages, seedlings[at].0, Update { before: seedlings[at].1, after })
+    _ = editor.apply(edit pages, seedlings[at].0, Update { before: seedlings[at].1, after })
     seedlings[at].1 = after
 
     // Start afresh now and then, so that cascades reach pages that aren't in the cache.
@@ -121,14 +121,14 @@ test "no balanced plane at all forces fewer splits than the one that's chosen" {
 
     var trial = TreeEditor(saved, 8)
     trial.load(pages, top.root, top.level)
-    chosen = trial.choose_cut(pages, top.root, top.level)
-    expect weigh(chosen.cut, top, below) == (chosen.fuller_half(), chosen.forced)
-    expect balanced.has(weigh(chosen.cut, top, below))
+    (cut, chosen) = trial.choose_cut(pages, top.root, top.level)
+    expect weigh(cut, top, below) == (max(chosen.low, chosen.high), chosen.forced)
+    expect balanced.has(weigh(cut, top, below))
     expect balanced.all(((_, crossed)) => chosen.forced <= crossed)
 
     // Each split adds a page, so this counts the splits that the cut really forces.
     count_before = pages.page_count()
-    _ = trial.split(edit pages, top.root, top.level, chosen.cut)
+    _ = trial.split(edit pages, top.root, top.level, cut, :overflow(chosen))
     expect pages.page_count() == count_before + 1 + chosen.forced
     most_forced = max(most_forced, chosen.forced)
   }
