@@ -4,7 +4,7 @@ import ./samples { cube, point }
 with Fs, Disk, FileInfo, FileControl = FakeDisk.new()
 
 type Near = Int where 0 <= it <= 5
-type FewTags = Int where 0 <= it < 60
+type FewTags = Int where 0 <= it < 120
 type Step = plant(FewTags, Near, Near, Near) | mark(FewTags, Status)
 
 fn take_step(step: Step) {
@@ -17,9 +17,9 @@ fn take_step(step: Step) {
 }
 
 test "the campaign agrees with a plain list" (steps: List<Step>, low: Near, width: Near) {
-  create("db", 4)
+  create("db", 8)
   var model = Map<Int, Seedling>()
-  opening = List.filled_by(30, tag => Step.plant(tag, tag % 6, tag % 5, tag / 6))
+  opening = List.filled_by(60, at => Step.plant(2 * at, at % 6, at % 5, at / 10))
   for step in opening + steps {
     match step {
       :plant(tag, latitude, longitude, day) => {
@@ -59,7 +59,7 @@ test "the campaign agrees with a plain list" (steps: List<Step>, low: Near, widt
 }
 
 test "far more seedlings than a page holds can share a position and a day" {
-  create("db", 4)
+  create("db", 8)
   change("db", (edit draft) => {
     for tag in 0..100 { _ = draft.plant(tag, point(1, 1, 1)) }
     for tag in 0..30 { _ = draft.mark(tag, :survived) }
@@ -69,8 +69,8 @@ test "far more seedlings than a page holds can share a position and a day" {
 }
 
 test "the corners of the space are counted" {
-  create("db", 4)
-  var corners = List<Point>()
+  create("db", 8)
+  var corners: List<Point> = [point(0, 0, 0)]  // The ninth point makes the page split.
   for a in [everywhere.low, everywhere.high] {
     for b in [everywhere.low, everywhere.high] {
       for c in [everywhere.low, everywhere.high] {
@@ -87,7 +87,7 @@ test "the corners of the space are counted" {
 }
 
 test "a change that's refused halfway saves nothing" {
-  create("db", 4)
+  create("db", 8)
   expect change(
     "db",
     (edit draft) => for at in 0..21 { _ = draft.plant(at % 20, point(at, 0, 0)) },

@@ -12,8 +12,10 @@ const page_size = 4096
 // A page is its body's size in 2 bytes, a checksum in 4, the body, and then zeros.
 pub const max_body_size = page_size - 6
 
-// The number of entries that a page may hold before it splits.
-pub type Capacity = Int where it >= 4
+// The number of entries that a page may hold before it splits. Nine boxes always have a cut that
+// takes two from each half. With fewer, a half may stay full, and the tree grow a level every few
+// seedlings.
+pub type Capacity = Int where it >= 8
 
 pub type Damaged = page(Size) | journal | length
 

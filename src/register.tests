@@ -14,18 +14,18 @@ type Order = rising | falling | repeating
 
 test "the register agrees with a Map" {
   order = each(Order.all)
-  var pages = new_pages(), tags = Register(0, 4), model = Map<Int, Seedling>(), rng = random.new(1)
-  for index in 0..300 {
+  var pages = new_pages(), tags = Register(0, 8), model = Map<Int, Seedling>(), rng = random.new(1)
+  for index in 0..600 {
     tag = match order {
       :rising => index
       :falling => Int.max_value() - index
-      :repeating => rng.below(150)
+      :repeating => rng.below(300)
     }
 
     expect tags.find(pages, tag) == model.get(tag)
     model[tag] = Seedling { tag, point: point(index, 0, 0), status: :unchecked }
     tags.put(edit pages, model[tag])
-    if rng.below(20) == 0 { tags = Register(tags.finish(edit pages), 4) }
+    if rng.below(20) == 0 { tags = Register(tags.finish(edit pages), 8) }
   }
 
   for tag, seedling in model { expect tags.find(pages, tag) == seedling }
@@ -35,7 +35,7 @@ test "the register agrees with a Map" {
   expect listed == model.values().sorted_by(seedling => seedling.tag)
 
   // Rising tags fill every page.
-  if order == :rising { expect pages.page_count() == 75 + 19 + 5 + 2 + 1 }
+  if order == :rising { expect pages.page_count() == 75 + 10 + 2 + 1 }
 }
 
 test "a full page of the largest numbers fits" {

@@ -49,7 +49,7 @@ fn plant(pattern: Pattern, seed: u64, count: Size, capacity: Capacity) -> Plot {
 
 test "counts match checking every seedling" {
   seed = u64(each(0..4))
-  Plot { pages: opened, editor, seedlings } = plant(each(Pattern.all), seed, 240, 4)
+  Plot { pages: opened, editor, seedlings } = plant(each(Pattern.all), seed, 900, 8)
   var pages = opened, rng = random.new(seed + 100)
   saved = editor.finish(edit pages)
   expect saved.level >= 3
@@ -70,6 +70,11 @@ test "counts match checking every seedling" {
       died: inside.count(((_, status)) => status == :died),
     }
   }
+}
+
+// With a capacity of 4, this tree was 100 levels deep.
+test "planting along a road keeps the tree shallow" {
+  expect plant(:diagonal, 0, 1000, each(8..=12)).editor.level <= 6
 }
 
 // Every page under this one, each as the root of its own tree.
