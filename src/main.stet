@@ -4,6 +4,7 @@ import csv
 import io
 import system
 import time
+import ./audit
 import ./campaign { Refusal, Snapshot }
 import ./notation { Latitude, Longitude }
 import ./page_file { Capacity, Damaged }
@@ -32,6 +33,10 @@ type Command =
   | count(Query)
   // print every split so far, and those that it forced
   | cascades
+  // print the tree's boxes and their totals
+  | boxes
+  // check every page, and compare the totals with every seedling
+  | check
 
 data Init {
   capacity: Capacity?,  // split any page with more than N entries, even if they fit
@@ -90,6 +95,20 @@ fn record_sheet(folder: Path, kind: sheets.Kind, file: Path) {
   Console.print("{summary.recorded} recorded, {summary.repeated} already known")
 }
 
+fn print_boxes(saved: Snapshot) {
+  top = saved.header.tree
+  top.for_each_box(saved.pages, box => {
+    Console.print("  ".repeat(top.level - box.level) + notation.box_text(box.root))
+  })
+}
+
+fn print_audit(found: audit.Report) {
+  Console.print(
+    "ok: {found.seedlings.with_noun("seedling", "seedlings")}, {found.boxes.with_noun("box", "boxes")},"
+      + " {found.splits.with_noun("split", "splits")} ({found.forced} forced)"
+  )
+}
+
 fn run(folder: Path, command: Command) {
   match command {
     :init(init) => campaign.create(folder, init.capacity)
@@ -106,6 +125,8 @@ fn run(folder: Path, command: Command) {
       splits = Snapshot.open(folder).splits()
       for entry in splits { Console.print(notation.split_text(entry)) }
     }
+    :boxes => print_boxes(Snapshot.open(folder))
+    :check => print_audit(audit.check(Snapshot.open(folder)))
   }
 }
 
@@ -149,6 +170,8 @@ fn main() -> u8 {
       Backward(range) => report(:bad_arguments, range.message)
       io.Error(e) => report(:file_failed, "{e}")
       Damaged(damage) => report(:damaged, damage_text(damage))
+      audit.Miscount(at) =>
+        report(:damaged, "the totals are wrong at {notation.point_text(at.point)}")
     }
   }
 

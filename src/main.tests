@@ -142,3 +142,17 @@ test "a cascade is recorded, upward and then downward" with scenarios {
     ]
   })
 }
+
+test "boxes and check describe the tree" with scenarios {
+  scenarios.run(main, autostart: false, () => {
+    scenarios.write_file("road", road_sheet(1, 9))
+    for command in ["init --capacity 8", "load road", "mark 5 died"] { _ = output_of(command) }
+    rest = "-180 to 180, 0000-01-01 to 9999-12-31"
+    expect output_of("boxes").lines() == [
+      "page 4 [-90 to 90, {rest}]: 9 planted, 0 survived, 1 died, 8 unchecked",
+      "  page 1 [-90 to 9.0049999, {rest}]: 4 planted, 0 survived, 0 died, 4 unchecked",
+      "  page 3 [9.005 to 90, {rest}]: 5 planted, 0 survived, 1 died, 4 unchecked",
+    ]
+    expect output_of("check") == "ok: 9 seedlings, 3 boxes, 1 split (0 forced)\n"
+  })
+}

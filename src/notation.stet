@@ -1,8 +1,9 @@
 // How people write the engine's values: degrees with a decimal point, and days as 2026-07-17.
 import time
+import ./branch { Link }
 import ./history
 import ./register { Seedling }
-import ./space { Cut, Point }
+import ./space { Bounds, Cut, Point }
 import ./totals { Totals }
 
 type Degrees = Decimal(7)
@@ -50,6 +51,13 @@ pub fn seedling_text(seedling: Seedling) -> Text {
 
 pub fn totals_text(sum: Totals) -> Text {
   "{sum.planted()} planted, {sum.survived} survived, {sum.died} died, {sum.unchecked} unchecked"
+}
+
+pub fn box_text(link: Link) -> Text {
+  Bounds { low, high } = link.bounds
+  "page {link.page} [{degrees(low.latitude)} to {degrees(high.latitude)},"
+    + " {degrees(low.longitude)} to {degrees(high.longitude)},"
+    + " {date(low.day)} to {date(high.day)}]: {totals_text(link.totals)}"
 }
 
 fn cut_text(cut: Cut) -> Text {

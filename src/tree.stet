@@ -20,6 +20,15 @@ pub fn read_branch(pages: PageFile, link: Link) -> Branch {
   page
 }
 
+// Visits each box, as the root of its own tree, and then the boxes inside it.
+pub fn Tree.for_each_box<E>(self, pages: PageFile, visit: fn(Tree) fails E) {
+  visit(self)
+  if @level == 0 { return }
+  for child in read_branch(pages, @root).children {
+    Tree { root: child, level: @level - 1 }.for_each_box(pages, visit)
+  }
+}
+
 // Checks every seedling, and counts those with the status that are in both the box and the area.
 spec fn census(seedlings: [Spot], bounds: Bounds, area: Bounds, status: Status) -> Int {
   seedlings.sum(spot => {

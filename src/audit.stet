@@ -1,0 +1,37 @@
+// Checks a whole campaign. Reading a page of the tree checks its boxes and totals against its
+// parent's, so what's left is to read them all, and compare the leaves with the register.
+import ./campaign { Snapshot }
+import ./register
+import ./space { Point }
+import ./totals { Totals, Update }
+import ./tree
+
+pub data Report { seedlings: Size = 0, boxes: Size = 0, splits: Size = 0, forced: Size = 0 }
+
+// The tree and the register disagree about the seedlings at this point.
+pub data Miscount { point: Point }
+
+pub fn check(saved: Snapshot) -> Report {
+  var report = Report {}, unseen = Map<Point, Totals>()
+  register.for_each(saved.pages, saved.header.register_root, seedling => {
+    report.seedlings += 1
+    unseen.get_or_insert(seedling.point, Totals {})
+      .apply(Update { before: none, after: seedling.status })
+  })
+
+  saved.header.tree.for_each_box(saved.pages, box => {
+    report.boxes += 1
+    if box.level > 0 { return }
+    for spot in tree.read_leaf(saved.pages, box.root).spots {
+      if unseen.swap_remove(spot.point) != spot.totals { fail Miscount { point: spot.point } }
+    }
+  })
+
+  if unseen.keys().first() is some(point) { fail Miscount { point } }
+  splits = saved.splits()
+  Report {
+    ..report,
+    splits: splits.size,
+    forced: splits.count(entry => entry.split.cause is :forced),
+  }
+}

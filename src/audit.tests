@@ -1,0 +1,50 @@
+import system { FakeDisk }
+import ./campaign
+import ./page_file { Damaged, PageFile }
+import ./register { Register, Seedling }
+import ./samples { point }
+
+with Fs, Disk, FileInfo, FileControl = FakeDisk.new()
+
+fn plant_a_road() {
+  campaign.create("db", 8)
+  campaign.change(
+    "db",
+    (edit draft) => for tag in 0..80 { _ = draft.plant(tag, point(tag, tag, tag)) },
+  )
+}
+
+fn check_saved() -> Report { check(Snapshot.open("db")) }
+
+test "every box but each level's first comes from a recorded split" {
+  plant_a_road()
+  report = check_saved()
+  expect report.seedlings == 80 and report.forced > 0
+  expect report.boxes == report.splits + Snapshot.open("db").header.tree.level + 1
+}
+
+test "damage to any page is found" {
+  plant_a_road()
+  page_count = Snapshot.open("db").header.page_count
+  for page in 0..page_count {
+    Fs.files["db/pages"][4096 * page + 20] ^= 1
+    expect check_saved() fails Damaged.page(found) and found == page
+    Fs.files["db/pages"][4096 * page + 20] ^= 1
+  }
+}
+
+test "a seedling that only the register knows of, or has a mark for, is found" {
+  seedling = each(
+    Seedling { tag: 5, point: point(5, 5, 5), status: :died },
+    Seedling { tag: 99, point: point(5, 5, 5), status: :unchecked },
+    Seedling { tag: 99, point: point(1, 2, 3), status: :unchecked },
+  )
+  plant_a_road()
+  root = Snapshot.open("db").header.register_root
+  var pages = PageFile.open_to_write("db"), tags = Register(root, none)
+  tags.put(edit pages, seedling)
+  _ = tags.finish(edit pages)
+  pages.commit()
+  _ = take pages
+  expect check_saved() fails Miscount(found) and found.point == seedling.point
+}
