@@ -1,5 +1,5 @@
 // These tests run the real main on a simulated machine.
-import server/scenarios { CommandResult, run_command }
+import server/scenarios { CommandResult, check_all_or_nothing, check_concurrent, run_command }
 
 // Runs a command that has to succeed on the campaign in db, and returns what it prints.
 fn output_of(command: Str) -> Text {
@@ -155,4 +155,30 @@ test "boxes and check describe the tree" with scenarios {
     ]
     expect output_of("check") == "ok: 9 seedlings, 3 boxes, 1 split (0 forced)\n"
   })
+}
+
+const whole_state: List<Text> = ["db boxes", "db cascades", "db check"]
+
+test "whatever fails, a cascade is all there or not there at all" with scenarios {
+  with_full_root(() => check_all_or_nothing("db load more", reads: whole_state))
+}
+
+test "whatever fails, a survey is all there or not there at all" with scenarios {
+  with_full_root(() => check_all_or_nothing("db survey road", reads: whole_state))
+}
+
+test "whatever fails, a new campaign is whole or absent" with scenarios {
+  scenarios.run(main, autostart: false, () => check_all_or_nothing("db init", reads: ["db check"]))
+}
+
+table Concurrent | arguments: Str {
+  load           | "db load more"
+  plant_same_tag | "db plant 37 9 38 2026-07-17"
+  mark           | "db mark 37 died"
+  read           | "db check"
+}
+
+test "two commands at once act as if one ran after the other" with scenarios {
+  (first, second) = (each(Concurrent.all), each(Concurrent.all))
+  with_full_root(() => check_concurrent(first.arguments, second.arguments, reads: whole_state))
 }

@@ -63,7 +63,7 @@ fn read_journal(folder: Path) -> Journal? {
   bytes.try_decode<Journal>(body) else fail Damaged.journal
 }
 
-// Makes a file that has these pages. It fails if the folder has one already.
+// Makes a file that has these pages. It fails if the folder has one with other pages.
 pub fn create(folder: Path, bodies: [List<u8>]) {
   io.make_folders(folder)
   _lock = io.lock("{folder}/")
@@ -72,24 +72,33 @@ pub fn create(folder: Path, bodies: [List<u8>]) {
   if io.exists("{folder}/journal") { fail io.error("{folder}/journal", :exists) }
   var images = List<u8>()
   for page, body in bodies { images.append(to_image(page, body)) }
-  io.save_new("{folder}/pages", images)
+
+  // The same pages are saved again, since the run that made them may have failed to sync.
+  path: Path = "{folder}/pages"
+  if io.stat(path) is some(found) and (found.size != images.size or io.read(path) != images) {
+    fail io.error(path, :exists)
+  }
+
+  io.save(path, images)
 }
 
-pub fn PageFile.open_to_read(folder: Path) -> PageFile {
-  lock = io.lock("{folder}/", shared: true)
-  PageFile.of(folder, io.open("{folder}/pages"), lock)
-}
+pub fn PageFile.open_to_read(folder: Path) -> PageFile { PageFile.open(folder, to_write: false) }
 
 pub fn PageFile.open_to_write(folder: Path) -> PageFile {
-  lock = io.lock("{folder}/")
-  var pages = PageFile.of(folder, io.open_to_write("{folder}/pages", create: false), lock)
+  var pages = PageFile.open(folder, to_write: true)
 
   // This saves any journal again, since its writer may have been killed before it was durable.
   pages.commit()
   pages
 }
 
-fn PageFile.of(folder: Path, take file: io.File, take lock: io.Lock) -> PageFile {
+fn PageFile.open(folder: Path, to_write: Bool) -> PageFile {
+  path: Path = "{folder}/pages"
+  lock = io.lock("{folder}/", shared: not to_write) catch io.Error { reason: :missing, .. } {
+    fail io.error(path, :missing)
+  }
+
+  file = if to_write { io.open_to_write(path, create: false) } else { io.open(path) }
   pending = read_journal(folder) else no_changes(file.size() / page_size)
   PageFile { folder, file, pending, _lock: lock }
 }
