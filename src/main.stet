@@ -103,10 +103,8 @@ fn print_boxes(saved: Snapshot) {
 }
 
 fn print_audit(found: audit.Report) {
-  Console.print(
-    "ok: {found.seedlings.with_noun("seedling", "seedlings")}, {found.boxes.with_noun("box", "boxes")},"
-      + " {found.splits.with_noun("split", "splits")} ({found.forced} forced)"
-  )
+  audit.Report { seedlings, boxes, splits, forced } = found
+  Console.print("ok: seedlings {seedlings}, boxes {boxes}, splits {splits} ({forced} forced)")
 }
 
 fn run(folder: Path, command: Command) {

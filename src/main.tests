@@ -153,7 +153,7 @@ test "boxes and check describe the tree" with scenarios {
       "  page 1 [-90 to 9.0049999, {rest}]: 4 planted, 0 survived, 0 died, 4 unchecked",
       "  page 3 [9.005 to 90, {rest}]: 5 planted, 0 survived, 1 died, 4 unchecked",
     ]
-    expect output_of("check") == "ok: 9 seedlings, 3 boxes, 1 split (0 forced)\n"
+    expect output_of("check") == "ok: seedlings 9, boxes 3, splits 1 (0 forced)\n"
   })
 }
 
