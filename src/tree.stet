@@ -103,7 +103,6 @@ proof fn tiles_add_up(seedlings: [Spot], page: Branch, area: Bounds, status: Sta
     earlier = seedlings[..seedlings.size - 1]
     tiles_add_up(earlier, page, area, status)
     counted_by_each_holder(earlier, spot, page.children, area, status)
-    prove seedlings == earlier + [spot]
   }
 }
 
