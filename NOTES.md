@@ -18,3 +18,15 @@
    however far its splits cascaded. Once it has reported success, it's all there.
 5. No seedling is counted twice, even if we repeat a command or two of us work at once.
 6. A damaged page is reported, and never counted.
+
+## Other rules
+- A branch considers every cut along a child's edge. If several balanced cuts force equally few
+  splits, the evenest wins.
+- A leaf considers the evenest cut on each axis. Among the balanced ones, the axes take turns.
+- A seedling that lies on a cut goes to the north, the east or the later side.
+- Any position on the globe and any day, even a future one, is accepted. An area can't cross the
+  180th meridian, and a range that runs backward is refused.
+- If a survey names a seedling twice, its last row wins.
+- `init` succeeds again on an empty campaign of the same capacity, and refuses any other campaign.
+- Commands that only read run side by side. One that writes waits for all others, however long.
+- Pages are never merged or freed, so a forced split may leave an empty leaf for good.
