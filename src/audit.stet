@@ -13,7 +13,7 @@ pub data Miscount { point: Point }
 
 pub fn check(saved: Snapshot) -> Report {
   var report = Report {}, unseen = Map<Point, Totals>()
-  register.for_each(saved.pages, saved.header.register_root, seedling => {
+  register.for_each(saved.pages, saved.header.register(), seedling => {
     report.seedlings += 1
     unseen.get_or_insert(seedling.point, Totals {})
       .apply(Update { before: none, after: seedling.status })

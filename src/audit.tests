@@ -40,10 +40,11 @@ test "a seedling that only the register knows of, or has a mark for, is found" {
     Seedling { tag: 99, point: point(1, 2, 3), status: :unchecked },
   )
   plant_a_road()
-  root = Snapshot.open("db").header.register_root
-  var pages = PageFile.open_to_write("db"), tags = Register(root, none)
+  header = copy Snapshot.open("db").header
+  var pages = PageFile.open_to_write("db"), tags = Register(header.register(), none)
   tags.put(edit pages, seedling)
-  _ = tags.finish(edit pages)
+  root = tags.finish(edit pages)
+  pages.write(0, campaign.Header { ..header, register_version: root.version })
   pages.commit()
   _ = take pages
   expect check_saved() fails Miscount(found) and found.point == seedling.point

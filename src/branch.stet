@@ -1,11 +1,14 @@
 // An upper page of the tree, which divides its box among its children.
 import bytes { Bytes }
 import ./choice { Candidate }
+import ./page_file { Address, Version }
 import ./space { Axis, Bounds, Cut, Point }
 import ./totals { Status, Totals, Update }
 
 // What a parent knows of a child: its page, its box, and the totals for everything below.
-pub data Link { page: Size, bounds: Bounds, totals: Totals }
+pub data Link { page: Size, bounds: Bounds, totals: Totals, version: Version = 0 }
+
+pub fn Link.address(self) -> Address { Address { page: @page, version: @version } }
 
 // The two pages that a split leaves.
 pub data Halves { cut: Cut, low: Link, high: Link }
@@ -64,6 +67,11 @@ fn is_clean(cut: Cut, children: [Link]) -> Bool {
   children.all(child => not child.bounds.straddles(cut))
 }
 
+pub fn Link.apply(edit self, update: Update, version: Version) {
+  @totals.apply(update)
+  @version = version
+}
+
 fn Link.reaches_below(self, cut: Cut) -> Bool { @bounds.low.is_below(cut) }
 
 fn Link.reaches_above(self, cut: Cut) -> Bool { not @bounds.high.is_below(cut) }
@@ -100,7 +108,10 @@ pub fn Branch.find(self, point: Point) -> Size {
   @children.find_where(child => child.bounds.has(point)) else panic("the children cover the box")
 }
 
-pub fn Branch.apply(edit self, at: Size, update: Update) { @children[at].totals.apply(update) }
+// Notes an update that this version of the child has made.
+pub fn Branch.apply(edit self, at: Size, update: Update, version: Version) {
+  @children[at].apply(update, version)
+}
 
 // Puts the low half in the child's place, and the high half at the end.
 pub fn Branch.replace_child(edit self, at: Size, halves: Halves) {

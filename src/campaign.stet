@@ -3,24 +3,33 @@ import bytes { Bytes }
 import ./branch { Link }
 import ./history
 import ./leaf { Leaf }
-import ./page_file { Capacity, Damaged, PageFile }
+import ./page_file { Address, Capacity, Damaged, PageFile, Version }
 import ./register { Register, Seedling, Tag }
 import ./space { Bounds, Point, everywhere }
 import ./totals { Status, Totals, Update }
 import ./tree { Tree }
 import ./tree_editor { TreeEditor }
 
-const header_page = 0
-
+// The first page.
 pub data Header {
   capacity: Capacity?,
   page_count: Size,
   tree: Tree,
   register_root: Size,
+  register_version: Version = 0,
   history_end: Size? = none,
+  history_version: Version = 0,
 }
 
 Header is Bytes { is_saved = true }
+
+pub fn Header.register(self) -> Address {
+  Address { page: @register_root, version: @register_version }
+}
+
+fn Header.history(self) -> Address? {
+  @history_end.map(page => Address { page, version: @history_version })
+}
 
 pub type Refusal = unknown_tag(Tag) | tag_taken(Seedling)
 
@@ -36,8 +45,11 @@ pub fn create(folder: Path, capacity: Capacity?) {
 }
 
 fn read_header(pages: PageFile) -> Header {
-  header = pages.read<Header>(header_page)
+  header = pages.read<Header>(pages.first)
   if header.page_count != pages.page_count() { fail Damaged.length }
+
+  // Nothing names the header's version, so this is how one that has gone back is noticed.
+  header.tree.check_root(pages)
   header
 }
 
@@ -52,13 +64,11 @@ pub fn Snapshot.open(folder: Path) -> Snapshot {
 pub fn Snapshot.count(self, area: Bounds) -> Totals { @header.tree.count(@pages, area) }
 
 pub fn Snapshot.find(self, tag: Tag) -> Seedling {
-  var tags = Register(@header.register_root, @header.capacity)
+  var tags = Register(@header.register(), @header.capacity)
   tags.find(@pages, tag) else fail Refusal.unknown_tag(tag)
 }
 
-pub fn Snapshot.splits(self) -> List<history.Entry> {
-  history.read_all(@pages, @header.history_end)
-}
+pub fn Snapshot.splits(self) -> List<history.Entry> { history.read_all(@pages, @header.history()) }
 
 // A change that's being put together in memory.
 pub type Change {
@@ -75,17 +85,26 @@ pub fn change<E>(folder: Path, work: fn(edit Change) fails E) {
   var draft = Change {
     pages: opened,
     tree: TreeEditor(before.tree, before.capacity),
-    register: Register(before.register_root, before.capacity),
+    register: Register(before.register(), before.capacity),
   }
 
   work(edit draft)
 
-  var pages = take draft.pages, after = copy before
-  after.tree = (take draft.tree).finish(edit pages)
-  after.register_root = (take draft.register).finish(edit pages)
-  after.history_end = history.append(edit pages, before.history_end, draft.splits)
-  after.page_count = pages.page_count()
-  if after != before { pages.write(header_page, after) }
+  var pages = take draft.pages
+  grown = (take draft.tree).finish(edit pages)
+  tags = (take draft.register).finish(edit pages)
+  splits = history.append(edit pages, before.history(), draft.splits)
+  after = Header {
+    capacity: before.capacity,
+    page_count: pages.page_count(),
+    tree: grown,
+    register_root: tags.page,
+    register_version: tags.version,
+    history_end: splits?.page,
+    history_version: splits?.version else 0,
+  }
+
+  if after != before { pages.write(pages.first.page, after) }
   pages.commit()
 }
 
@@ -99,9 +118,7 @@ pub fn Change.plant(edit self, tag: Tag, point: Point) -> Bool {
     return false
   }
 
-  cascade = @tree.apply(edit @pages, point, Update { before: none, after: :unchecked })
-  for split in cascade { @splits.push(history.Entry { tag, split }) }
-  @register.put(edit @pages, Seedling { tag, point, status: :unchecked })
+  @record(Seedling { tag, point, status: :unchecked }, before: none)
   true
 }
 
@@ -109,7 +126,13 @@ pub fn Change.plant(edit self, tag: Tag, point: Point) -> Bool {
 pub fn Change.mark(edit self, tag: Tag, status: Status) -> Bool {
   known = @register.find(@pages, tag) else fail Refusal.unknown_tag(tag)
   if known.status == status { return false }
-  _ = @tree.apply(edit @pages, known.point, Update { before: known.status, after: status })
-  @register.put(edit @pages, Seedling { ..known, status })
+  @record(Seedling { ..known, status }, before: known.status)
   true
+}
+
+// A mark can split a page too, if that was saved when more children fitted on one.
+fn Change.record(edit self, seedling: Seedling, before: Status?) {
+  cascade = @tree.apply(edit @pages, seedling.point, Update { before, after: seedling.status })
+  for split in cascade { @splits.push(history.Entry { tag: seedling.tag, split }) }
+  @register.put(edit @pages, seedling)
 }

@@ -1,4 +1,5 @@
 import system { FakeDisk }
+import ./audit
 import ./samples { cube, point }
 
 with Fs, Disk, FileInfo, FileControl = FakeDisk.new()
@@ -106,5 +107,62 @@ test "a page whose last write was lost is refused, though its checksum is right"
   stale = copy Fs.files["db/pages"][4096..8192]
   take_step(:plant(1, 1, 1, 1))
   Fs.files["db/pages"][4096..8192].copy_from(stale)
-  expect Snapshot.open("db").count(cube(0, 5)) fails Damaged.page(1)
+  expect Snapshot.open("db") fails Damaged.page(1)
+}
+
+// Swaps the marks of each two neighbors, so that most totals stay as they were.
+fn mark_alternately(edit draft: Change, seedlings: Int, round: Int) {
+  for tag in 0..seedlings {
+    _ = draft.mark(tag, if (tag + round) % 2 == 0 { :died } else { :survived })
+  }
+}
+
+// Returns the file as it was after each of three changes.
+fn grow_a_road() -> List<List<u8>> {
+  create("db", 8)
+  var copies = List<List<u8>>()
+  for round, seedlings in [30, 110, 110] {
+    change("db", (edit draft) => {
+      for tag in 0..seedlings { _ = draft.plant(tag, point(tag, tag, tag)) }
+      mark_alternately(edit draft, seedlings, round)
+    })
+
+    copies.push(Fs.files["db/pages"])
+  }
+
+  copies
+}
+
+// The last of these needs every page. Each is none if it was refused for damage.
+fn answers() -> List<Text?> {
+  saved = Snapshot.open("db") catch Damaged(_) { return [none] }
+  var found = List<Text?>()
+  found.push(some("{saved.count(everywhere)}") catch Damaged(_) { none })
+  found.push(some("{saved.splits()}") catch Damaged(_) { none })
+  for tag in 0..110 by 3 {
+    found.push(some("{saved.find(tag)}") catch Damaged(_) { none })
+    found.push(some("{saved.count(cube(tag, tag))}") catch Damaged(_) { none })
+  }
+
+  found.push(some("{audit.check(saved)}") catch Damaged(_) { none })
+  found
+}
+
+test "any page that goes back to an older version is noticed, and changes no answer" {
+  set_time_limit(120s)
+  copies = grow_a_road()
+  (earlier, latest, right) = (copies[each(0, 1)], copies[2], answers())
+  expect not right.has(none)
+  for at in 0..earlier.size by 4096 {
+    if earlier[at..at + 4096] == latest[at..at + 4096] { continue }
+
+    // A write may also be lost in part, and leave the new version behind an old body.
+    for size in [4096, 2048] {
+      Fs.files["db/pages"][at..at + size].copy_from(earlier[at..at + size])
+      found = answers()
+      expect found.has(none)
+      for index, answer in found { expect answer is none or answer == right[index] }
+      Fs.files["db/pages"] = latest
+    }
+  }
 }

@@ -1,7 +1,7 @@
 // The lasting record of every split, in a chain of pages. It's saved in the same commit as the
 // splits themselves.
 import bytes { Bytes }
-import ./page_file { PageFile }
+import ./page_file { Address, PageFile, Version }
 import ./register { Tag }
 import ./space { Cut }
 
@@ -18,21 +18,22 @@ pub data Decision { considered: Size, low: Size, high: Size, forced: Size }
 // `tag` is the seedling whose planting set off the cascade.
 pub data Entry { tag: Tag, split: Split }
 
-data HistoryPage { earlier: Size?, entries: List<Entry> }
+data HistoryPage { earlier: Size?, earlier_version: Version = 0, entries: List<Entry> }
 
 HistoryPage is Bytes { is_saved = true }
 
 // Adds to the chain that ends with the page `latest`, and returns its new end.
-pub fn append(edit pages: PageFile, latest: Size?, entries: [Entry]) -> Size? {
+pub fn append(edit pages: PageFile, latest: Address?, entries: [Entry]) -> Address? {
   if entries.is_empty() { return latest }
-  var page = latest else pages.allocate()
+  version = pages.next_version()
+  var page = latest?.page else pages.allocate()
   var contents = HistoryPage { earlier: none, entries: [] }
-  if latest is not none { contents = pages.read<HistoryPage>(page) }
+  if latest is some(address) { contents = pages.read<HistoryPage>(address) }
 
   for entry in entries {
     if contents.entries.size == max_entries {
       pages.write(page, contents)
-      contents = HistoryPage { earlier: page, entries: [] }
+      contents = HistoryPage { earlier: page, earlier_version: version, entries: [] }
       page = pages.allocate()
     }
 
@@ -40,16 +41,16 @@ pub fn append(edit pages: PageFile, latest: Size?, entries: [Entry]) -> Size? {
   }
 
   pages.write(page, contents)
-  page
+  Address { page, version }
 }
 
 // Oldest first.
-pub fn read_all(pages: PageFile, latest: Size?) -> List<Entry> {
+pub fn read_all(pages: PageFile, latest: Address?) -> List<Entry> {
   var entries = List<Entry>(), next = latest
-  while next is some(page) {
-    contents = pages.read<HistoryPage>(page)
+  while next is some(address) {
+    contents = pages.read<HistoryPage>(address)
     entries.append(contents.entries.reversed())
-    next = contents.earlier
+    next = contents.earlier.map(page => Address { page, version: contents.earlier_version })
   }
 
   entries.reverse()

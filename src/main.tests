@@ -157,6 +157,44 @@ test "boxes and check describe the tree" with scenarios {
   })
 }
 
+// The road's first 36 seedlings, with the fifth dead, as saved before pages had versions.
+const unversioned_pages: [u8] = embed "golden/unversioned.pages"
+
+test "a campaign from before pages had versions can be read and changed" with scenarios {
+  scenarios.run(main, autostart: false, () => {
+    scenarios.write_file("db/pages", unversioned_pages)
+    scenarios.write_file("more", road_sheet(36, 38))
+    expect output_of("count --north 9.02") == "20 planted, 0 survived, 1 died, 19 unchecked\n"
+    expect output_of("load more") == "2 recorded, 1 already known\n"
+    expect output_of("check") == "ok: seedlings 38, boxes 14, splits 11 (2 forced)\n"
+  })
+}
+
+// Runs the command, and then puts back one page from before it.
+fn lose_write(command: Str, page: Int) {
+  earlier = scenarios.read_file_bytes("db/pages") else panic("the campaign exists")
+  _ = output_of(command)
+  var pages = scenarios.read_file_bytes("db/pages") else panic("the campaign exists")
+  pages[4096 * page..4096 * (page + 1)].copy_from(earlier[4096 * page..4096 * (page + 1)])
+  scenarios.write_file("db/pages", pages)
+}
+
+test "a register that has forgotten a tag can't let it be planted twice" with scenarios {
+  with_three_seedlings(() => {
+    lose_write("plant 4 9 38 2026-07-17", page: 2)
+    expect run_command("db plant 4 9 38 2026-07-17") == failure(4, "page 2 is damaged")
+    expect output_of("count") == "4 planted, 1 survived, 1 died, 2 unchecked\n"
+  })
+}
+
+test "a leaf with old marks is refused, though its totals are right" with scenarios {
+  with_three_seedlings(() => {
+    scenarios.write_file("swap", "tag,status\n1,died\n3,survived\n")
+    lose_write("survey swap", page: 1)
+    expect run_command("db count --south 11") == failure(4, "page 1 is damaged")
+  })
+}
+
 const whole_state: List<Text> = ["db boxes", "db cascades", "db check"]
 
 test "whatever fails, a cascade is all there or not there at all" with scenarios {

@@ -3,14 +3,23 @@
 // A change is made at the moment that its journal is saved. The journal's pages are then copied
 // into the file, and it's removed. If that's interrupted, readers see the file through the journal,
 // and the next writer finishes the copy.
+//
+// Whatever points to a page also names its version, so that a page that has gone back to an older
+// one is refused, though its checksum is good.
 import bytes { Anywhere, Bytes }
 import crc
 import io
 
 const page_size = 4096
 
-// A page is its body's size in 2 bytes, a checksum in 4, the body, and then zeros.
-pub const max_body_size = page_size - 6
+// A page is its body's size in 2 bytes, a checksum in 4, the body, zeros, and its version in 4.
+pub const max_body_size = page_size - 10
+const version_at = page_size - 4
+
+// The number of the change that last wrote a page. It wraps around. It's 0 in a new file, and in
+// whatever was saved before pages had versions.
+pub type Version = u32
+pub data Address { page: Size, version: Version }
 
 // The number of entries that a page may hold before it splits. Nine boxes always have a cut that
 // takes two from each half. With fewer, a half may stay full, and the tree grow a level every few
@@ -19,42 +28,57 @@ pub type Capacity = Int where it >= 8
 
 pub type Damaged = page(Size) | journal | length
 
-data Journal { old_count: Size, new_count: Size, bodies: Map<Size, List<u8>> }
+data Journal { old_count: Size, new_count: Size, bodies: Map<Size, List<u8>>, version: Version = 0 }
 
 Journal is Bytes { is_saved = true }
 
 pub type PageFile {
   folder: Path,
   file: io.File,
-  pending: Journal,  // What has been written, but may not be in the file yet.
+  pub readonly first: Address,  // Page 0, which nothing points to. Every change has to write it.
+  pending: Journal,             // What has been written, but may not be in the file yet.
   _lock: io.Lock,
 }
 
-// The seed is a page's number, so that a page in the wrong place fails its check.
-fn with_checksum(seed: Size, body: [u8]) -> List<u8> {
-  concat([crc.crc32c(u32.wrap(seed), body).le_bytes(), body])
+fn with_checksum(seed: u32, body: [u8]) -> List<u8> {
+  concat([crc.crc32c(seed, body).le_bytes(), body])
 }
 
-fn verified(seed: Size, checked: [u8]) -> [u8]? {
+fn verified(seed: u32, checked: [u8]) -> [u8]? {
   checksum = try checked.le32(0)
-  if checksum == crc.crc32c(u32.wrap(seed), checked[4..]) { checked[4..] } else { none }
+  if checksum == crc.crc32c(seed, checked[4..]) { checked[4..] } else { none }
 }
 
-fn to_image(page: Size, body: [u8]) -> List<u8> {
+// A page fails its check if it's in the wrong place, or if a torn write gave it a new version and
+// left its old body. The multiplier is odd, so no two versions of a page share a seed.
+fn Address.seed(self) -> u32 { u32.wrap(@page) ^ (@version *% 0x9e37_79b1) }
+
+fn to_image(address: Address, body: [u8]) -> List<u8> {
   require body.size <= max_body_size
 
-  var image = concat([u16(body.size).le_bytes(), with_checksum(page, body)])
-  image.grow_to(page_size, 0)
+  var image = concat([u16(body.size).le_bytes(), with_checksum(address.seed(), body)])
+  image.grow_to(version_at, 0)
+  image.put_le32(address.version)
   image
 }
 
-fn from_image(page: Size, image: [u8]) -> [u8]? {
+fn from_image(address: Address, image: [u8]) -> [u8]? {
+  if image.le32(version_at) != address.version { return none }
   size = Int(try image.le16(0))
-  verified(page, try image.slice(2, 6 + size))
+  verified(address.seed(), try image.slice(2, 6 + size))
 }
 
-fn no_changes(count: Size) -> Journal {
-  Journal { old_count: count, new_count: count, bodies: Map() }
+// The start of the change that comes after `latest`.
+fn no_changes(count: Size, latest: Version) -> Journal {
+  Journal { old_count: count, new_count: count, bodies: Map(), version: latest +% 1 }
+}
+
+// The version of page 0, as the file has it.
+fn read_version(file: io.File) -> Version {
+  image = file.read_exact(0, page_size) else fail Damaged.length
+  first = Address { page: 0, version: image.le32(version_at) else fail Damaged.length }
+  if from_image(first, image) is none { fail Damaged.page(0) }
+  first.version
 }
 
 fn read_journal(folder: Path) -> Journal? {
@@ -71,7 +95,7 @@ pub fn create(folder: Path, bodies: [List<u8>]) {
   // Another file's journal would be replayed over the new one.
   if io.exists("{folder}/journal") { fail io.error("{folder}/journal", :exists) }
   var images = List<u8>()
-  for page, body in bodies { images.append(to_image(page, body)) }
+  for page, body in bodies { images.append(to_image(Address { page, version: 0 }, body)) }
 
   // The same pages are saved again, since the run that made them may have failed to sync.
   path: Path = "{folder}/pages"
@@ -99,20 +123,27 @@ fn PageFile.open(folder: Path, to_write: Bool) -> PageFile {
   }
 
   file = if to_write { io.open_to_write(path, create: false) } else { io.open(path) }
-  pending = read_journal(folder) else no_changes(file.size() / page_size)
-  PageFile { folder, file, pending, _lock: lock }
+  journal = read_journal(folder)
+  first = Address { page: 0, version: journal?.version else read_version(file) }
+  pending = journal else no_changes(file.size() / page_size, first.version)
+  PageFile { folder, file, first, pending, _lock: lock }
 }
 
 pub fn PageFile.page_count(self) -> Size { @pending.new_count }
 
-pub fn PageFile.read<T: Bytes<Anywhere> + Owned>(self, page: Size) -> T {
+// The version of each page that's written before the next commit.
+pub fn PageFile.next_version(self) -> Version { @pending.version }
+
+pub fn PageFile.read<T: Bytes<Anywhere> + Owned>(self, address: Address) -> T {
+  page = address.page
   if @pending.bodies.get(page) is some(body) {
+    if address.version != @pending.version { fail Damaged.page(page) }
     return bytes.try_decode<T>(body) else fail Damaged.page(page)
   }
 
   if page >= @pending.old_count { fail Damaged.length }
   image = @file.read_exact(page * page_size, page_size) else fail Damaged.length
-  body = from_image(page, image) else fail Damaged.page(page)
+  body = from_image(address, image) else fail Damaged.page(page)
   bytes.try_decode<T>(body) else fail Damaged.page(page)
 }
 
@@ -143,10 +174,12 @@ pub fn PageFile.commit(edit self) {
   // A new block whose sync once failed may never be saved again, unless it's cut off first.
   @file.resize(@pending.old_count * page_size)
   for page in @pending.bodies.keys().sorted() {
-    @file.write_at(page * page_size, to_image(page, @pending.bodies[page]))
+    image = to_image(Address { page, version: @pending.version }, @pending.bodies[page])
+    @file.write_at(page * page_size, image)
   }
 
   @file.sync()
   io.remove("{@folder}/journal")
-  @pending = no_changes(@page_count())
+  @first.version = @pending.version
+  @pending = no_changes(@page_count(), @first.version)
 }

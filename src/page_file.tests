@@ -13,7 +13,7 @@ fn change_two_and_add_one() {
 fn contents() -> List<Int> {
   pages = PageFile.open_to_read("db")
   var found = List<Int>()
-  for page in 0..pages.page_count() { found.push(pages.read<Int>(page)) }
+  for page in 0..pages.page_count() { found.push(pages.read<Int>(Address { ..pages.first, page })) }
   found
 }
 

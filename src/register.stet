@@ -2,7 +2,7 @@
 // where a seedling stands when it's marked, and whether it has been recorded before.
 import bytes { Bytes }
 import ./page_cache { PageCache }
-import ./page_file { Capacity, PageFile }
+import ./page_file { Address, Capacity, PageFile, Version }
 import ./space { Point }
 import ./totals { Status }
 
@@ -16,22 +16,24 @@ pub data Seedling { tag: Tag, point: Point, status: Status }
 pub type Node = seedlings(List<Seedling>) | directory(List<Section>)
 
 // A page that has the tags from `first` up to the next section's.
-pub data Section { first: Tag, page: Size }
+pub data Section { first: Tag, page: Size, version: Version = 0 }
+
+fn Section.address(self) -> Address { Address { page: @page, version: @version } }
 
 pub Node is Bytes { is_saved = true }
 
-pub type Register { root: Size, capacity: Capacity, nodes: PageCache<Node> }
+pub type Register { root: Address, capacity: Capacity, nodes: PageCache<Node> }
 
-pub fn Register.new(root: Size, capacity: Capacity?) -> Register {
+pub fn Register.new(root: Address, capacity: Capacity?) -> Register {
   Register { root, capacity: min(capacity else max_entries, max_entries), nodes: PageCache() }
 }
 
 pub fn Register.find(edit self, pages: PageFile, tag: Tag) -> Seedling? {
-  var page = @root
+  var address = @root
   loop {
-    @nodes.load(page, () => pages.read<Node>(page))
-    match @nodes.get(page) {
-      :directory(sections) => page = sections[section_of(sections, tag)].page
+    @nodes.load(address.page, () => pages.read<Node>(address))
+    match @nodes.get(address.page) {
+      :directory(sections) => address = sections[section_of(sections, tag)].address()
       :seedlings(seedlings) => {
         nearest = try seedlings.get(place_of(seedlings, tag))
         return if nearest.tag == tag { nearest } else { none }
@@ -50,27 +52,33 @@ fn place_of(seedlings: [Seedling], tag: Tag) -> Int {
 
 // Adds the seedling, or replaces the one that has its tag.
 pub fn Register.put(edit self, edit pages: PageFile, seedling: Seedling) {
-  added = @put_below(edit pages, @root, seedling, is_last: true) else return
-  sections = [Section { first: 0, page: @root }, added]
-  @root = pages.allocate()
-  @nodes.put(@root, :directory(sections))
+  split_off = @put_below(edit pages, @root, seedling, is_last: true)
+  @root.version = pages.next_version()
+  added = split_off else return
+  sections = [Section { first: 0, page: @root.page, version: @root.version }, added]
+  @root.page = pages.allocate()
+  @nodes.put(@root.page, :directory(sections))
 }
 
 // Returns the new page, if this one had to split. `is_last` says that it ends its level.
 fn Register.put_below(
   edit self,
   edit pages: PageFile,
-  page: Size,
+  address: Address,
   seedling: Seedling,
   is_last: Bool,
 ) -> Section? {
-  @nodes.load(page, () => pages.read<Node>(page))
+  (page, version) = (address.page, pages.next_version())
+  @nodes.load(page, () => pages.read<Node>(address))
   var at = 0
   if @nodes.get(page) is :directory(sections) {
     at = section_of(sections, seedling.tag) + 1
-    (child, is_last_child) = (sections[at - 1].page, is_last and at == sections.size)
-    added = try @put_below(edit pages, child, seedling, is_last_child)
-    if edit @nodes.change(page) is :directory(changed) { changed.insert(at, added) }
+    (child, is_last_child) = (sections[at - 1].address(), is_last and at == sections.size)
+    added = @put_below(edit pages, child, seedling, is_last_child)
+    if edit @nodes.change(page) is :directory(changed) {
+      changed[at - 1].version = version
+      changed.insert(at, try added)
+    }
   } else if edit @nodes.change(page) is :seedlings(seedlings) {
     at = place_of(seedlings, seedling.tag)
     if seedlings.get(at)?.tag == seedling.tag {
@@ -88,7 +96,7 @@ fn Register.put_below(
   (first, rest) = @nodes.change(page).split_off(kept)
   new_page = pages.allocate()
   @nodes.put(new_page, rest)
-  Section { first, page: new_page }
+  Section { first, page: new_page, version }
 }
 
 fn Node.entry_count(self) -> Size {
@@ -106,16 +114,16 @@ fn Node.split_off(edit self, at: Int) -> (Tag, Node) {
   }
 }
 
-// Writes the changed pages, and returns the root's number.
-pub fn Register.finish(take self, edit pages: PageFile) -> Size {
+// Writes the changed pages, and returns the root's address.
+pub fn Register.finish(take self, edit pages: PageFile) -> Address {
   page_cache.write_changes(take @nodes, edit pages)
   @root
 }
 
 // Visits the saved seedlings under this page, in the order of their tags.
-pub fn for_each(pages: PageFile, page: Size, visit: fn(Seedling)) {
-  match pages.read<Node>(page) {
+pub fn for_each(pages: PageFile, address: Address, visit: fn(Seedling)) {
+  match pages.read<Node>(address) {
     :seedlings(seedlings) => for seedling in seedlings { visit(seedling) }
-    :directory(sections) => for section in sections { for_each(pages, section.page, visit) }
+    :directory(sections) => for section in sections { for_each(pages, section.address(), visit) }
   }
 }

@@ -14,7 +14,10 @@ type Order = rising | falling | repeating
 
 test "the register agrees with a Map" {
   order = each(Order.all)
-  var pages = new_pages(), tags = Register(0, 8), model = Map<Int, Seedling>(), rng = random.new(1)
+  var pages = new_pages()
+  var tags = Register(pages.first, 8)
+  var model = Map<Int, Seedling>()
+  var rng = random.new(1)
   for index in 0..600 {
     tag = match order {
       :rising => index
@@ -40,7 +43,7 @@ test "the register agrees with a Map" {
 
 test "a full page of the largest numbers fits" {
   seedling = Seedling { tag: Int.max_value(), point: everywhere.high, status: :unchecked }
-  section = Section { first: Int.max_value(), page: 1 << 56 }
+  section = Section { first: Int.max_value(), page: 1 << 56, version: u32.max_value() }
   for node in [
     Node.seedlings(List.filled(max_entries, seedling)),
     Node.directory(List.filled(max_entries, section)),

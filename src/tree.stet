@@ -9,15 +9,20 @@ pub data Tree { root: Link, level: Size }
 
 // A page is accepted only if it has the box and the totals that its parent says it has.
 pub fn read_leaf(pages: PageFile, link: Link) -> Leaf {
-  page = pages.read<Leaf>(link.page)
+  page = pages.read<Leaf>(link.address())
   if page.bounds != link.bounds or page.totals() != link.totals { fail Damaged.page(link.page) }
   page
 }
 
 pub fn read_branch(pages: PageFile, link: Link) -> Branch {
-  page = pages.read<Branch>(link.page)
+  page = pages.read<Branch>(link.address())
   if page.bounds != link.bounds or page.totals() != link.totals { fail Damaged.page(link.page) }
   page
+}
+
+// Every change writes the root's page, so this fails if the tree has changed since.
+pub fn Tree.check_root(self, pages: PageFile) {
+  if @level == 0 { _ = read_leaf(pages, @root) } else { _ = read_branch(pages, @root) }
 }
 
 // Visits each box, as the root of its own tree, and then the boxes inside it.

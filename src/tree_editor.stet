@@ -12,7 +12,7 @@ import ./tree { Tree }
 
 // The most entries that fit on a page, however large their numbers are.
 const max_spots = 72
-const max_children = 44
+const max_children = 42
 
 pub type TreeEditor {
   root: Link,
@@ -49,7 +49,7 @@ pub fn TreeEditor.apply(
     @branches.put(@root.page, Branch.above(@root.bounds, halves))
   }
 
-  @root.totals.apply(update)
+  @root.apply(update, pages.next_version())
   replace(edit @cascade, [])
 }
 
@@ -78,7 +78,7 @@ fn TreeEditor.apply_below(
     child = copy @branches.get(link.page).children[at]
     match @apply_below(edit pages, child, level - 1, point, update) {
       some(halves) => @branches.change(link.page).replace_child(at, halves)
-      none => @branches.change(link.page).apply(at, update)
+      none => @branches.change(link.page).apply(at, update, pages.next_version())
     }
   }
 
@@ -142,7 +142,11 @@ fn TreeEditor.split(
   @cascade.push(Split { page: link.page, new_page, level, cut, cause })
   if level == 0 {
     (low, high) = @leaves.get(link.page).split(cut)
-    return Halves { cut, low: @put_leaf(link.page, low), high: @put_leaf(new_page, high) }
+    return Halves {
+      cut,
+      low: @put_leaf(pages, link.page, low),
+      high: @put_leaf(pages, new_page, high),
+    }
   }
 
   for at, child in copy @branches.get(link.page).children {
@@ -152,17 +156,29 @@ fn TreeEditor.split(
   }
 
   (low, high) = @branches.get(link.page).split(cut)
-  Halves { cut, low: @put_branch(link.page, low), high: @put_branch(new_page, high) }
+  Halves { cut, low: @put_branch(pages, link.page, low), high: @put_branch(pages, new_page, high) }
 }
 
-fn TreeEditor.put_leaf(edit self, page: Size, take contents: Leaf) -> Link {
-  link = Link { page, bounds: contents.bounds, totals: contents.totals() }
+fn TreeEditor.put_leaf(edit self, pages: PageFile, page: Size, take contents: Leaf) -> Link {
+  link = Link {
+    page,
+    bounds: contents.bounds,
+    totals: contents.totals(),
+    version: pages.next_version(),
+  }
+
   @leaves.put(page, contents)
   link
 }
 
-fn TreeEditor.put_branch(edit self, page: Size, take contents: Branch) -> Link {
-  link = Link { page, bounds: contents.bounds, totals: contents.totals() }
+fn TreeEditor.put_branch(edit self, pages: PageFile, page: Size, take contents: Branch) -> Link {
+  link = Link {
+    page,
+    bounds: contents.bounds,
+    totals: contents.totals(),
+    version: pages.next_version(),
+  }
+
   @branches.put(page, contents)
   link
 }

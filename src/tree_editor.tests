@@ -146,7 +146,8 @@ data Entries is Bytes { spots: List<Spot> = [], children: List<Link> = [] }
 test "a full page of the largest numbers fits" {
   totals = Totals { unchecked: 1 << 56, survived: 1 << 56, died: 1 << 56 }
   spots = List.filled(max_spots, Spot { point: everywhere.high, totals })
-  children = List.filled(max_children, Link { page: 1 << 56, bounds: everywhere, totals })
+  link = Link { page: 1 << 56, bounds: everywhere, totals, version: u32.max_value() }
+  children = List.filled(max_children, link)
   room = page_file.max_body_size - bytes.encode(Leaf.empty(everywhere)).size
   expect bytes.encode(Entries { spots }).size <= room
   expect bytes.encode(Entries { children }).size <= room
