@@ -87,6 +87,13 @@ fn read_journal(folder: Path) -> Journal? {
   bytes.try_decode<Journal>(body) else fail Damaged.journal
 }
 
+// An old journal would undo later changes, and one that's too new would skip some.
+fn Journal.belongs_to(self, file: io.File) -> Bool {
+  // A power cut may have torn page 0 as this journal was being copied.
+  saved = read_version(file) catch Damaged.page(_) { return true }
+  @version == saved or @version == saved +% 1
+}
+
 // Makes a file that has these pages. It fails if the folder has one with other pages.
 pub fn create(folder: Path, bodies: [List<u8>]) {
   io.make_folders(folder)
@@ -124,6 +131,7 @@ fn PageFile.open(folder: Path, to_write: Bool) -> PageFile {
 
   file = if to_write { io.open_to_write(path, create: false) } else { io.open(path) }
   journal = read_journal(folder)
+  if journal is some(found) and not found.belongs_to(file) { fail Damaged.journal }
   first = Address { page: 0, version: journal?.version else read_version(file) }
   pending = journal else no_changes(file.size() / page_size, first.version)
   PageFile { folder, file, first, pending, _lock: lock }

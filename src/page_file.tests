@@ -61,3 +61,33 @@ test "a damaged journal is neither replayed nor ignored" {
   expect contents() fails Damaged.journal
   expect change_two_and_add_one() fails Damaged.journal
 }
+
+// The journal of a change that sets page 0 to 99.
+fn journal_of(version: Version) -> List<u8> {
+  bodies = Map<Size, List<u8>>.of_pairs([(0, bytes.encode(99))])
+  with_checksum(0, bytes.encode(Journal { old_count: 3, new_count: 3, bodies, version }))
+}
+
+test "a journal is replayed only if it's of the file's latest change or the next" {
+  create_two()
+  for _ in 0..2 { change_two_and_add_one() }
+  (version, before) = (u32(each(0..=4)), copy Fs.files["db/pages"])
+  io.save("db/journal", journal_of(version))
+  if version is 2 | 3 {
+    pages = PageFile.open_to_write("db")
+    expect pages.read<Int>(pages.first) == 99 and pages.next_version() == version + 1
+  } else {
+    expect PageFile.open_to_read("db") fails Damaged.journal
+    expect PageFile.open_to_write("db") fails Damaged.journal
+    expect Fs.files["db/pages"] == before
+  }
+}
+
+test "versions wrap around" {
+  create_two()
+  io.save("db/pages", to_image(Address { page: 0, version: u32.max_value() }, bytes.encode(10)))
+  expect PageFile.open_to_read("db").next_version() == 0
+  io.save("db/journal", journal_of(0))
+  pages = PageFile.open_to_write("db")
+  expect pages.read<Int>(pages.first) == 99
+}
