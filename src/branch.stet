@@ -50,10 +50,27 @@ fn is_cut_from(bounds: Bounds, children: [Link]) -> Bool {
     and is_cut_from(high, children.filter(child => not child.reaches_below(cut)))
 }
 
-// The planes inside the box where a child begins, some of them repeated.
+// Whether the cut is inside the box, along the edge where a child begins.
+pub spec fn is_inner_edge(cut: Cut, bounds: Bounds, children: [Link]) -> Bool {
+  bounds.straddles(cut) and any child in children { child.bounds.low.along(cut.axis) == cut.at }
+}
+
+// Some are repeated.
 fn inner_edges(bounds: Bounds, children: [Link]) -> List<Cut> {
+  claim every edge in result { bounds.straddles(edge) }
+  claim every cut: Cut {
+    if is_inner_edge(cut, bounds, children) { result.has(cut) }
+  }
+
   var edges = List<Cut>()
+  spec var done = 0
   for child in children {
+    invariant every edge in edges { bounds.straddles(edge) }
+    invariant 0 <= done <= children.size and every cut: Cut {
+      if is_inner_edge(cut, bounds, children[..done]) { edges.has(cut) }
+    }
+
+    spec done += 1
     for axis in Axis.all {
       edge = Cut { axis, at: child.bounds.low.along(axis) }
       if bounds.straddles(edge) { edges.push(edge) }
@@ -83,6 +100,7 @@ fn Halves.make_up(self, whole: Bounds) -> Bool {
 // A new root, above the halves of the old one.
 pub fn Branch.above(bounds: Bounds, halves: Halves) -> Branch {
   require halves.make_up(bounds)
+  claim result.bounds == bounds and result.children == [halves.low, halves.high]
 
   Branch { bounds, children: [halves.low, halves.high] }
 }
@@ -110,28 +128,98 @@ pub fn Branch.find(self, point: Point) -> Size {
 
 // Notes an update that this version of the child has made.
 pub fn Branch.apply(edit self, at: Size, update: Update, version: Version) {
+  require at < @children.size
+  claim @bounds == old @bounds and @children == (old @children).with_item_at(at, @children[at])
+  claim @children[at].page == (old @children)[at].page and @children[at].version == version
+  claim @children[at].bounds == (old @children)[at].bounds
+  claim every status: Status {
+    @children[at].totals.having(status)
+      == (old @children)[at].totals.having(status) + update.effect_on(status)
+  }
+
   @children[at].apply(update, version)
 }
 
 // Puts the low half in the child's place, and the high half at the end.
 pub fn Branch.replace_child(edit self, at: Size, halves: Halves) {
   require at < @children.size and halves.make_up(@children[at].bounds)
+  claim @bounds == old @bounds
+  claim @children == (old @children).with_item_at(at, halves.low) + [halves.high]
 
   @children[at] = halves.low
   @children.push(halves.high)
 }
 
 // Every cut along a child's edge, evenest first. A cut between two edges would go through at least
-// the children that one along either edge does. `forced` counts the splits that a cut would force.
-pub fn Branch.candidates<E>(self, forced: fn(Cut) -> Size fails E) -> List<Candidate> {
-  var found = List<Candidate>()
-  for cut in Set.of(inner_edges(@bounds, @children)) {
-    low = @children.count(child => child.reaches_below(cut))
-    high = @children.count(child => child.reaches_above(cut))
-    found.push(Candidate { cut, low, high, forced: forced(cut) })
+// the children that one along either edge does. The caller has to fill in what each would force.
+pub fn Branch.candidates(self) -> List<Candidate> {
+  claim every cut: Cut {
+    if is_inner_edge(cut, @bounds, @children) {
+      any candidate in result { candidate.cut == cut }
+    }
   }
 
-  found.sorted_by(candidate => candidate.fuller_half())
+  claim every candidate in result { @is_measured_by(candidate) }
+
+  // A full page always has a cut that relieves it.
+  claim if @children.size >= 2 {
+    any candidate in result {
+      candidate.low < @children.size and candidate.high < @children.size
+    }
+  }
+
+  proof has_a_parting_edge(self)
+  cuts = Set.of(inner_edges(@bounds, @children)).keys()
+  cuts.map(cut => @measure(cut)).sorted_by(candidate => candidate.fuller_half())
+}
+
+fn Branch.measure(self, cut: Cut) -> Candidate {
+  low = @children.count(child => child.reaches_below(cut))
+  high = @children.count(child => child.reaches_above(cut))
+  Candidate { cut, low, high, forced: 0 }
+}
+
+// The cut goes through the box, and `low` and `high` count the children with a part on each side.
+pub spec fn Branch.is_measured_by(self, candidate: Candidate) -> Bool {
+  cut = candidate.cut
+  @bounds.straddles(cut)
+    and candidate.low == @children.count(child => child.bounds.low.is_below(cut))
+    and candidate.high == @children.count(child => not child.bounds.high.is_below(cut))
+}
+
+// Two boxes that don't overlap lie on either side of an edge of one of them.
+proof fn has_a_parting_edge(page: Branch) {
+  claim if page.children.size >= 2 {
+    any cut: Cut {
+      is_inner_edge(cut, page.bounds, page.children)
+        and page.children.count(child => child.bounds.low.is_below(cut)) < page.children.size
+        and page.children.count(child => not child.bounds.high.is_below(cut)) < page.children.size
+    }
+  }
+
+  if page.children.size >= 2 {
+    (a, b) = (page.children[0].bounds, page.children[1].bounds)
+    corner = Point {
+      latitude: max(a.low.latitude, b.low.latitude),
+      longitude: max(a.low.longitude, b.low.longitude),
+      day: max(a.low.day, b.low.day),
+    }
+
+    prove not (a.has(corner) and b.has(corner))
+    prove page.bounds.has(a.low) and page.bounds.has(b.low)
+    axis: Axis = if corner.latitude > min(a.high.latitude, b.high.latitude) {
+      :latitude
+    } else if corner.longitude > min(a.high.longitude, b.high.longitude) {
+      :longitude
+    } else {
+      :day
+    }
+
+    cut = Cut { axis, at: corner.along(axis) }
+    prove is_inner_edge(cut, page.bounds, page.children)
+    prove page.children.count(child => child.bounds.low.is_below(cut)) < page.children.size
+    prove page.children.count(child => not child.bounds.high.is_below(cut)) < page.children.size
+  }
 }
 
 // Returns the low half and the high half. Any child in the cut's way has to be split first.

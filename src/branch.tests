@@ -19,9 +19,9 @@ fn Branch.cut_child(edit self, at: Size, cut: Cut) {
 test "a child in a cut's way counts in both halves" {
   var page = north_and_south()
   page.cut_child(0, Cut { axis: :day, at: 3 })
-  expect page.candidates(cut => cut.at) == [
-    Candidate { cut: Cut { axis: :latitude, at: 5 }, low: 2, high: 1, forced: 5 },
-    Candidate { cut: Cut { axis: :day, at: 3 }, low: 2, high: 2, forced: 3 },
+  expect page.candidates() == [
+    Candidate { cut: Cut { axis: :latitude, at: 5 }, low: 2, high: 1, forced: 0 },
+    Candidate { cut: Cut { axis: :day, at: 3 }, low: 2, high: 2, forced: 0 },
   ]
   expect page.find(point(4, 9, 3)) == 2
 

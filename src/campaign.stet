@@ -80,6 +80,14 @@ pub type Change {
 
 // Saves all that `work` does, or nothing if it fails.
 pub fn change<E>(folder: Path, work: fn(edit Change) fails E) {
+  claim if succeeds {
+    TreeEditor.finish called and Register.finish called and history.append returned _
+  }
+
+  claim if succeeds {
+    after PageFile.write(_, _, _) returned _ { PageFile.commit returned _ }
+  }
+
   opened = PageFile.open_to_write(folder)
   before = read_header(opened)
   var draft = Change {

@@ -13,6 +13,15 @@ import ./sheets
 import ./space { Bounds, Point, everywhere }
 import ./totals { Status }
 
+// No command changes a file except by a commit, or by starting a campaign.
+claim never uses files except [
+  files.read,
+  io.lock,
+  io.open_to_write,
+  page_file.create,
+  page_file.PageFile.commit,
+]
+
 // Counts planted and surviving seedlings by area and period, for the campaign in the folder DIR.
 data Options { folder: cli.File, command: Command }
 

@@ -41,6 +41,8 @@ pub type PageFile {
 }
 
 fn with_checksum(seed: u32, body: [u8]) -> List<u8> {
+  claim verified(seed, result) == body
+
   concat([crc.crc32c(seed, body).le_bytes(), body])
 }
 
@@ -55,6 +57,7 @@ fn Address.seed(self) -> u32 { u32.wrap(@page) ^ (@version *% 0x9e37_79b1) }
 
 fn to_image(address: Address, body: [u8]) -> List<u8> {
   require body.size <= max_body_size
+  claim result.size == page_size and from_image(address, result) == body
 
   var image = concat([u16(body.size).le_bytes(), with_checksum(address.seed(), body)])
   image.grow_to(version_at, 0)
@@ -66,6 +69,12 @@ fn from_image(address: Address, image: [u8]) -> [u8]? {
   if image.le32(version_at) != address.version { return none }
   size = Int(try image.le16(0))
   verified(address.seed(), try image.slice(2, 6 + size))
+}
+
+// What's accepted as one version of a page is refused as any other.
+pub proof fn has_one_version(image: [u8], a: Address, b: Address) {
+  require a.version != b.version
+  claim from_image(a, image) is none or from_image(b, image) is none
 }
 
 // The start of the change that comes after `latest`.
@@ -81,8 +90,16 @@ fn read_version(file: io.File) -> Version {
   first.version
 }
 
+fn Journal.image(self) -> List<u8> { with_checksum(0, bytes.encode(self)) }
+
+fn Journal.page_image(self, page: Size) -> List<u8> {
+  to_image(Address { page, version: @version }, @bodies[page])
+}
+
+fn journal_path(folder: Path) -> Path { "{folder}/journal" }
+
 fn read_journal(folder: Path) -> Journal? {
-  saved = io.read("{folder}/journal") catch io.Error { reason: :missing, .. } { return none }
+  saved = io.read(journal_path(folder)) catch io.Error { reason: :missing, .. } { return none }
   body = verified(0, saved) else fail Damaged.journal
   bytes.try_decode<Journal>(body) else fail Damaged.journal
 }
@@ -100,7 +117,7 @@ pub fn create(folder: Path, bodies: [List<u8>]) {
   _lock = io.lock("{folder}/")
 
   // Another file's journal would be replayed over the new one.
-  if io.exists("{folder}/journal") { fail io.error("{folder}/journal", :exists) }
+  if io.exists(journal_path(folder)) { fail io.error(journal_path(folder), :exists) }
   var images = List<u8>()
   for page, body in bodies { images.append(to_image(Address { page, version: 0 }, body)) }
 
@@ -165,29 +182,65 @@ pub fn PageFile.allocate(edit self) -> Size {
 pub fn PageFile.write<T: Bytes<Anywhere>>(edit self, page: Size, contents: T) {
   require page < @page_count()
 
+  // The page joins the change, and no other leaves it.
+  claim @pending.bodies.get(page) == bytes.encode(contents)
+  claim every other: Size {
+    other == page or @pending.bodies.get(other) == (old @pending.bodies).get(other)
+  }
+
   body = bytes.encode(contents)
   if body.size > max_body_size { panic("each kind of page has a capacity that fits") }
   @pending.bodies[page] = body
 }
 
 pub fn PageFile.commit(edit self) {
+  spec change = old @pending
+
+  // It can't succeed without saving the change, which the journal holds whole.
+  claim if succeeds and not change.bodies.is_empty() {
+    io.save returned _ and io.File.sync returned _ and io.remove returned _
+  }
+
+  claim before io.save(path, saved, durable) {
+    path == journal_path(old @folder) and saved == change.image() and durable
+  }
+
   // The file isn't touched until the journal is saved, which stays until the file is synced.
   claim before io.File.resize(_, _) { io.save returned _ }
   claim before io.File.write_at(_, _, _) { io.save returned _ and io.File.sync never called }
-  claim before io.remove(_, _) { io.File.sync returned _ }
+  claim before io.remove(path, _) {
+    io.File.sync returned _ and path == journal_path(old @folder)
+  }
+
+  // Nothing in the file is cut off or overwritten, except by a page of the change in its own place.
+  claim before io.File.resize(_, size) {
+    size == change.old_count * page_size and io.File.write_at never called
+  }
+
+  claim before io.File.write_at(_, at, image) {
+    any page, _ in change.bodies { at == page * page_size and image == change.page_image(page) }
+  }
+
+  // No page is left out.
+  claim before io.File.sync(_) {
+    every page, _ in change.bodies {
+      any io.File.write_at(_, at, _) returned _ { at == page * page_size }
+    }
+  }
+
+  claim never uses files except [io.save, io.File.resize, io.File.write_at, io.File.sync, io.remove]
 
   if @pending.bodies.is_empty() { return }
-  io.save("{@folder}/journal", with_checksum(0, bytes.encode(@pending)))
+  io.save(journal_path(@folder), @pending.image())
 
   // A new block whose sync once failed may never be saved again, unless it's cut off first.
   @file.resize(@pending.old_count * page_size)
   for page in @pending.bodies.keys().sorted() {
-    image = to_image(Address { page, version: @pending.version }, @pending.bodies[page])
-    @file.write_at(page * page_size, image)
+    @file.write_at(page * page_size, @pending.page_image(page))
   }
 
   @file.sync()
-  io.remove("{@folder}/journal")
+  io.remove(journal_path(@folder))
   @first.version = @pending.version
   @pending = no_changes(@page_count(), @first.version)
 }

@@ -105,11 +105,14 @@ fn TreeEditor.entry_count(self, link: Link, level: Size) -> Size {
 }
 
 fn TreeEditor.choose_cut(edit self, pages: PageFile, link: Link, level: Size) -> (Cut, Decision) {
-  candidates = if level == 0 {
+  var candidates = if level == 0 {
     @leaves.get(link.page).candidates()
   } else {
-    full = copy @branches.get(link.page)
-    full.candidates(cut => @forced_by(cut, pages, link, level))
+    @branches.get(link.page).candidates()
+  }
+
+  for edit candidate in candidates {
+    candidate.forced = @forced_by(candidate.cut, pages, link, level)
   }
 
   choice.Candidate { cut, low, high, forced } = choice.choose(candidates, @entry_count(link, level))
