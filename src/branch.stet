@@ -236,3 +236,8 @@ pub fn Branch.split(self, cut: Cut) -> (Branch, Branch) {
     Branch { bounds: high, children: @children.filter(child => not child.reaches_below(cut)) },
   )
 }
+
+pub proof fn encloses_child(page: Branch, child: Link) {
+  require page.children.has(child)
+  claim page.bounds.has(child.bounds.low) and page.bounds.has(child.bounds.high)
+}

@@ -1,7 +1,8 @@
 // Reads the K-D-B tree. Its leaves are all at level 0.
 import ./branch { Branch, Link }
-import ./leaf { Leaf, Spot }
+import ./leaf { Leaf }
 import ./page_file { Damaged, PageFile }
+import ./soundness { Nodes, census, is_sound_link }
 import ./space { Bounds }
 import ./totals { Status, Totals }
 
@@ -34,38 +35,37 @@ pub fn Tree.for_each_box<E>(self, pages: PageFile, visit: fn(Tree) fails E) {
   }
 }
 
-// Checks every seedling, and counts those with the status that are in both the box and the area.
-spec fn census(seedlings: [Spot], bounds: Bounds, area: Bounds, status: Status) -> Int {
-  seedlings.sum(spot => {
-    if bounds.has(spot.point) and area.has(spot.point) { spot.totals.having(status) } else { 0 }
+// Each page that has been read is the one that `saved` has in that place.
+spec fn was_read_from(saved: Nodes) -> Bool {
+  (every read_leaf(_, link) returned page {
+    saved.get(link.page) is some(:leaf(its)) and its == page
   })
-}
-
-spec fn is_true_to(link: Link, seedlings: [Spot], status: Status) -> Bool {
-  link.totals.having(status) == census(seedlings, link.bounds, link.bounds, status)
-}
-
-// Each page that has been read tells the truth about these seedlings.
-spec fn pages_are_true_to(seedlings: [Spot], area: Bounds, status: Status) -> Bool {
-  (every read_branch(_, _) returned page {
-    every child in page.children { is_true_to(child, seedlings, status) }
-  })
-    and every read_leaf(_, _) returned page {
-      leaf.tally(page.spots, area, status) == census(seedlings, page.bounds, area, status)
+    and every read_branch(_, link) returned page {
+      saved.get(link.page) is some(:branch(its, _)) and its == page
     }
 }
 
 // Reads only the pages whose boxes are partly in the area and partly out of it.
 pub fn Tree.count(self, pages: PageFile, area: Bounds) -> Totals {
-  // If the pages are right, the count matches checking every seedling.
-  claim every seedlings: List<Spot> {
+  // In a sound tree, the count matches checking every seedling.
+  claim every saved: Nodes {
     every status: Status {
-      if succeeds
-          and is_true_to(@root, seedlings, status)
-          and pages_are_true_to(seedlings, area, status) {
-        result.having(status) == census(seedlings, @root.bounds, area, status)
+      if succeeds and is_sound_link(saved, @root, @level) and was_read_from(saved) {
+        result.having(status) == census(saved, @root.page, @level, area, status)
       }
     }
+  }
+
+  prove every saved: Nodes {
+    every status: Status {
+      if is_sound_link(saved, @root, @level) {
+        found = census(saved, @root.page, @level, area, status)
+        (area.overlaps(@root.bounds) or found == 0)
+          and (not area.encloses(@root.bounds) or found == @root.totals.having(status))
+      }
+    }
+  } by {
+    soundness.stays_in_its_box(saved, @root, @level, area, status)
   }
 
   if not area.overlaps(@root.bounds) { return Totals {} }
@@ -75,11 +75,11 @@ pub fn Tree.count(self, pages: PageFile, area: Bounds) -> Totals {
   page = read_branch(pages, @root)
   var sum = Totals {}
   for at, child in page.children {
-    invariant every seedlings: List<Spot> {
+    invariant every saved: Nodes {
       every status: Status {
-        if pages_are_true_to(seedlings, area, status) {
+        if is_sound_link(saved, @root, @level) and was_read_from(saved) {
           sum.having(status)
-            == page.children[..at].sum(done => census(seedlings, done.bounds, area, status))
+            == page.children[..at].sum(done => census(saved, done.page, @level - 1, area, status))
         }
       }
     }
@@ -87,43 +87,5 @@ pub fn Tree.count(self, pages: PageFile, area: Bounds) -> Totals {
     sum.add(Tree { root: child, level: @level - 1 }.count(pages, area))
   }
 
-  prove every seedlings: List<Spot> {
-    every status: Status {
-      page.children.sum(child => census(seedlings, child.bounds, area, status))
-        == census(seedlings, page.bounds, area, status)
-    }
-  } by {
-    tiles_add_up(seedlings, page, area, status)
-  }
-
   sum
-}
-
-// Each seedling in a branch's box is counted by exactly one child.
-proof fn tiles_add_up(seedlings: [Spot], page: Branch, area: Bounds, status: Status) {
-  claim page.children.sum(child => census(seedlings, child.bounds, area, status))
-    == census(seedlings, page.bounds, area, status)
-
-  if seedlings.last() is some(spot) {
-    earlier = seedlings[..seedlings.size - 1]
-    tiles_add_up(earlier, page, area, status)
-    counted_by_each_holder(earlier, spot, page.children, area, status)
-  }
-}
-
-// One more spot is counted once for each child whose box has it.
-proof fn counted_by_each_holder(
-  earlier: [Spot],
-  spot: Spot,
-  children: [Link],
-  area: Bounds,
-  status: Status,
-) {
-  claim children.sum(child => census(earlier + [spot], child.bounds, area, status))
-    == children.sum(child => census(earlier, child.bounds, area, status))
-      + leaf.tally([spot], area, status) * children.count(child => child.bounds.has(spot.point))
-
-  if not children.is_empty() {
-    counted_by_each_holder(earlier, spot, children[..children.size - 1], area, status)
-  }
 }
