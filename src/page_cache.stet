@@ -1,6 +1,4 @@
 // The decoded pages of one kind that a change is working on.
-import bytes { Anywhere, Bytes }
-import ./page_file { PageFile }
 
 data Slot<T> { contents: T, is_changed: Bool }
 
@@ -8,9 +6,18 @@ pub type PageCache<T> { slots: Map<Size, Slot<T>> }
 
 pub fn PageCache.new() -> PageCache<T> { PageCache { slots: Map() } }
 
-// Calls `read` unless the page is here already. `get` and `change` need it to be.
-pub fn PageCache.load<T, E>(edit self, page: Size, read: fn() -> T fails E) {
-  if not @slots.has(page) { @slots[page] = Slot { contents: read(), is_changed: false } }
+pub spec fn PageCache.peek(self, page: Size) -> T? { @slots.get(page)?.contents }
+
+pub spec fn PageCache.is_changed(self, page: Size) -> Bool {
+  @slots.get(page) is some(slot) and slot.is_changed
+}
+
+// `get` and `change` need the page to be here.
+pub fn PageCache.has(self, page: Size) -> Bool { @slots.has(page) }
+
+// Adds a page that has just been read.
+pub fn PageCache.keep(edit self, page: Size, take contents: T) {
+  @slots[page] = Slot { contents, is_changed: false }
 }
 
 pub fn PageCache.get(self, page: Size) -> read T { @slots[page].contents }
@@ -24,8 +31,8 @@ pub fn PageCache.put(edit self, page: Size, take contents: T) {
   @slots[page] = Slot { contents, is_changed: true }
 }
 
-pub fn write_changes<T: Bytes<Anywhere>>(take cache: PageCache<T>, edit pages: PageFile) {
-  for page, slot in cache.slots {
-    if slot.is_changed { pages.write(page, slot.contents) }
-  }
+pub fn PageCache.changed_pages(self) -> List<Size> {
+  claim every page: Size { result.has(page) == @is_changed(page) }
+
+  @slots.keys().filter(page => @slots[page].is_changed)
 }

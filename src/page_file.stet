@@ -178,12 +178,16 @@ pub fn PageFile.allocate(edit self) -> Size {
   @pending.new_count - 1
 }
 
+pub spec fn PageFile.will_save<T: Bytes<Anywhere>>(self, page: Size, contents: T) -> Bool {
+  @pending.bodies.get(page) is some(body) and body == bytes.written(contents)
+}
+
 // Nothing reaches the disk until the commit.
 pub fn PageFile.write<T: Bytes<Anywhere>>(edit self, page: Size, contents: T) {
   require page < @page_count()
 
   // The page joins the change, and no other leaves it.
-  claim @pending.bodies.get(page) == bytes.encode(contents)
+  claim @will_save(page, contents)
   claim every other: Size {
     other == page or @pending.bodies.get(other) == (old @pending.bodies).get(other)
   }

@@ -31,7 +31,7 @@ pub fn Register.new(root: Address, capacity: Capacity?) -> Register {
 pub fn Register.find(edit self, pages: PageFile, tag: Tag) -> Seedling? {
   var address = @root
   loop {
-    @nodes.load(address.page, () => pages.read<Node>(address))
+    @load(pages, address)
     match @nodes.get(address.page) {
       :directory(sections) => address = sections[section_of(sections, tag)].address()
       :seedlings(seedlings) => {
@@ -40,6 +40,10 @@ pub fn Register.find(edit self, pages: PageFile, tag: Tag) -> Seedling? {
       }
     }
   }
+}
+
+fn Register.load(edit self, pages: PageFile, address: Address) {
+  if not @nodes.has(address.page) { @nodes.keep(address.page, pages.read<Node>(address)) }
 }
 
 fn section_of(sections: [Section], tag: Tag) -> Int {
@@ -69,7 +73,7 @@ fn Register.put_below(
   is_last: Bool,
 ) -> Section? {
   (page, version) = (address.page, pages.next_version())
-  @nodes.load(page, () => pages.read<Node>(address))
+  @load(pages, address)
   var at = 0
   if @nodes.get(page) is :directory(sections) {
     at = section_of(sections, seedling.tag) + 1
@@ -116,7 +120,7 @@ fn Node.split_off(edit self, at: Int) -> (Tag, Node) {
 
 // Writes the changed pages, and returns the root's address.
 pub fn Register.finish(take self, edit pages: PageFile) -> Address {
-  page_cache.write_changes(take @nodes, edit pages)
+  for page in @nodes.changed_pages() { pages.write(page, @nodes.get(page)) }
   @root
 }
 

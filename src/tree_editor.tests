@@ -1,7 +1,7 @@
 import bytes { Bytes }
 import random
 import system { FakeDisk }
-import ./leaf { Spot }
+import ./leaf { Leaf, Spot }
 import ./samples { point }
 import ./space { Axis, Bounds, everywhere }
 import ./totals { Status, Totals }
@@ -125,7 +125,7 @@ test "no balanced plane at all forces fewer splits than the one that's chosen" {
     })
 
     var trial = TreeEditor(saved, 8)
-    trial.load(pages, top.root, top.level)
+    trial.nodes.load(pages, top.root, top.level)
     (cut, chosen) = trial.choose_cut(pages, top.root, top.level)
     expect weigh(cut, top, below) == (max(chosen.low, chosen.high), chosen.forced)
     expect balanced.has(weigh(cut, top, below))
