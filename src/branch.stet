@@ -93,7 +93,7 @@ fn Link.reaches_below(self, cut: Cut) -> Bool { @bounds.low.is_below(cut) }
 
 fn Link.reaches_above(self, cut: Cut) -> Bool { not @bounds.high.is_below(cut) }
 
-fn Halves.make_up(self, whole: Bounds) -> Bool {
+pub fn Halves.make_up(self, whole: Bounds) -> Bool {
   whole.straddles(@cut) and whole.halves(@cut) == (@low.bounds, @high.bounds)
 }
 
@@ -129,22 +129,35 @@ pub fn Branch.find(self, point: Point) -> Size {
 // Notes an update that this version of the child has made.
 pub fn Branch.apply(edit self, at: Size, update: Update, version: Version) {
   require at < @children.size
-  claim @bounds == old @bounds and @children == (old @children).with_item_at(at, @children[at])
-  claim @children[at].page == (old @children)[at].page and @children[at].version == version
-  claim @children[at].bounds == (old @children)[at].bounds
-  claim every status: Status {
-    @children[at].totals.having(status)
-      == (old @children)[at].totals.having(status) + update.effect_on(status)
-  }
+  claim @has_applied(old self, at, update) and @children[at].version == version
 
   @children[at].apply(update, version)
+}
+
+// That child's totals show the update, and no box or other total has changed.
+pub spec fn Branch.has_applied(self, before: Branch, at: Int, update: Update) -> Bool {
+  0 <= at < before.children.size
+    and at < @children.size
+    and @bounds == before.bounds
+    and @children == before.children.with_item_at(at, @children[at])
+    and @children[at].page == before.children[at].page
+    and @children[at].bounds == before.children[at].bounds
+    and every status: Status {
+      @children[at].totals.having(status)
+        == before.children[at].totals.having(status) + update.effect_on(status)
+    }
+}
+
+pub spec fn Branch.has_replaced(self, before: Branch, at: Int, halves: Halves) -> Bool {
+  0 <= at < before.children.size
+    and @bounds == before.bounds
+    and @children == before.children.with_item_at(at, halves.low) + [halves.high]
 }
 
 // Puts the low half in the child's place, and the high half at the end.
 pub fn Branch.replace_child(edit self, at: Size, halves: Halves) {
   require at < @children.size and halves.make_up(@children[at].bounds)
-  claim @bounds == old @bounds
-  claim @children == (old @children).with_item_at(at, halves.low) + [halves.high]
+  claim @has_replaced(old self, at, halves)
 
   @children[at] = halves.low
   @children.push(halves.high)
@@ -240,4 +253,11 @@ pub fn Branch.split(self, cut: Cut) -> (Branch, Branch) {
 pub proof fn encloses_child(page: Branch, child: Link) {
   require page.children.has(child)
   claim page.bounds.has(child.bounds.low) and page.bounds.has(child.bounds.high)
+}
+
+pub proof fn children_are_apart(page: Branch, a: Int, b: Int) {
+  require 0 <= a < page.children.size and 0 <= b < page.children.size and a != b
+  claim every point: Point {
+    not (page.children[a].bounds.has(point) and page.children[b].bounds.has(point))
+  }
 }

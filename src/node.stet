@@ -4,6 +4,7 @@ import ./choice { Candidate }
 import ./leaf { Leaf }
 import ./page_file { Version }
 import ./space { Bounds, Cut }
+import ./totals { Status }
 
 // Leaves are at level 0. A branch's level isn't saved, but follows from its depth.
 pub type Node = leaf(Leaf) | branch(Branch, Size)
@@ -29,7 +30,17 @@ pub fn Node.entry_count(self) -> Size {
   }
 }
 
+pub spec fn Node.total(self, status: Status) -> Int {
+  match self {
+    :leaf(page) => leaf.tally(page.spots, space.everywhere, status)
+    :branch(page, _) => page.children.sum(child => child.totals.having(status))
+  }
+}
+
 pub fn Node.link(self, page: Size, version: Version) -> Link {
+  claim result.page == page and result.bounds == @bounds()
+  claim every status: Status { result.totals.having(status) == @total(status) }
+
   totals = match self {
     :leaf(contents) => contents.totals()
     :branch(contents, _) => contents.totals()
@@ -55,6 +66,8 @@ pub fn Node.candidates(self) -> List<Candidate> {
 
 // Returns the low half and the high half. Any child in the cut's way has to be split first.
 pub fn Node.split(self, cut: Cut) -> (Node, Node) {
+  claim @is_dealt_into(result.0, result.1, cut)
+
   match self {
     :leaf(page) => {
       (low, high) = page.split(cut)
@@ -65,4 +78,26 @@ pub fn Node.split(self, cut: Cut) -> (Node, Node) {
       (:branch(low, level), :branch(high, level))
     }
   }
+}
+
+// The two have this page's box and its entries between them.
+pub spec fn Node.is_dealt_into(self, low: Node, high: Node, cut: Cut) -> Bool {
+  @bounds().straddles(cut)
+    and @bounds().halves(cut) == (low.bounds(), high.bounds())
+    and match self {
+      :leaf(whole) => low is :leaf(a)
+        and high is :leaf(b)
+        and (not whole.has_distinct_spots() or (a.has_distinct_spots() and b.has_distinct_spots()))
+        and every area: Bounds {
+          every status: Status {
+            leaf.tally(a.spots, area, status) + leaf.tally(b.spots, area, status)
+              == leaf.tally(whole.spots, area, status)
+          }
+        }
+      :branch(whole, level) => low is :branch(a, _)
+        and high is :branch(b, _)
+        and low.level() == level
+        and high.level() == level
+        and is_permutation(a.children + b.children, whole.children)
+    }
 }

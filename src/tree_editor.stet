@@ -4,6 +4,8 @@ import ./branch { Branch, Halves, Link }
 import ./choice { Candidate }
 import ./history { Cause, Decision, Split }
 import ./page_file { Capacity, Damaged, PageFile }
+import ./reshaping { Event, View, is_split, is_updated }
+import ./soundness { Nodes }
 import ./space { Cut, Point }
 import ./totals { Update }
 import ./tree { Tree }
@@ -29,6 +31,29 @@ pub fn TreeEditor.new(saved: Tree, capacity: Capacity?) -> TreeEditor {
     leaf_capacity: min(capacity else max_spots, max_spots),
     branch_capacity: min(capacity else max_children, max_children),
     nodes: TreePages(),
+  }
+}
+
+// A moment in a change.
+spec data Stage { nodes: TreePages, page_count: Int }
+
+spec fn stage(editor: TreeEditor, pages: PageFile) -> Stage {
+  Stage { nodes: editor.nodes, page_count: pages.page_count() }
+}
+
+// The whole tree at that moment, if the file has these pages.
+spec fn Stage.over(self, saved: Nodes) -> View {
+  View { nodes: @nodes.over(saved), page_count: @page_count }
+}
+
+// What's been read so far came from `saved`, and this page was sound at that moment.
+spec fn TreeEditor.was_sound(self, then: Stage, saved: Nodes, page: Size, level: Int) -> Bool {
+  @nodes.came_from(saved) and then.over(saved).is_sound(page, level)
+}
+
+spec fn TreeEditor.remembers_reads(self, then: Stage) -> Bool {
+  every saved: Nodes {
+    if @nodes.came_from(saved) { then.nodes.came_from(saved) }
   }
 }
 
@@ -116,21 +141,131 @@ fn TreeEditor.split(
   cut: Cut,
   cause: Cause,
 ) -> Halves {
+  spec start = stage(old self, old pages)
+  claim @remembers_reads(start) and pages.page_count() >= start.page_count
+  claim every saved: Nodes {
+    if succeeds and @was_sound(start, saved, link.page, level) {
+      is_split(start.over(saved), stage(self, pages).over(saved), link.page, level, none, result)
+    }
+  }
+
   @nodes.load(pages, link, level)
   new_page = pages.allocate()
   @cascade.push(Split { page: link.page, new_page, level, cut, cause })
-  if level > 0 {
-    for at, child in copy @nodes.branch(link.page).children {
-      if not child.bounds.straddles(cut) { continue }
-      halves = @split(edit pages, child, level - 1, cut, :forced)
-      @nodes.replace_child(link.page, at, halves)
+  if level > 0 { @clear_way(edit pages, link.page, level, cut) }
+  spec cleared = stage(self, pages)
+  prove every saved: Nodes {
+    if @was_sound(start, saved, link.page, level) {
+      is_updated(start.over(saved), cleared.over(saved), link.page, level, none)
+        and not cleared.over(saved).nodes.has(new_page)
     }
   }
 
   (low, high) = @nodes.get(link.page).split(cut)
+  spec dealt = (low, high)
   version = pages.next_version()
   halves = Halves { cut, low: low.link(link.page, version), high: high.link(new_page, version) }
   @nodes.put(link.page, low)
   @nodes.put(new_page, high)
+  spec end = stage(self, pages)
+  prove every saved: Nodes {
+    if @was_sound(start, saved, link.page, level) {
+      is_split(start.over(saved), end.over(saved), link.page, level, none, halves)
+    }
+  } by {
+    reshaping.page_split(
+      start.over(saved),
+      cleared.over(saved),
+      end.over(saved),
+      link.page,
+      level,
+      halves,
+      dealt.0,
+      dealt.1,
+    )
+  }
+
   halves
+}
+
+// Splits each child of this branch that's in the cut's way.
+fn TreeEditor.clear_way(edit self, edit pages: PageFile, page: Size, level: Size, cut: Cut) {
+  spec start = stage(old self, old pages)
+  claim @remembers_reads(start) and pages.page_count() >= start.page_count
+  claim every saved: Nodes {
+    if succeeds and @was_sound(start, saved, page, level) {
+      is_updated(start.over(saved), stage(self, pages).over(saved), page, level, none)
+    }
+  }
+
+  for at, child in copy @nodes.branch(page).children {
+    invariant @remembers_reads(start) and pages.page_count() >= start.page_count
+    invariant every saved: Nodes {
+      if @was_sound(start, saved, page, level) {
+        is_updated(start.over(saved), stage(self, pages).over(saved), page, level, none)
+      }
+    }
+
+    if not child.bounds.straddles(cut) { continue }
+    spec middle = stage(self, pages)
+    @force_split(edit pages, page, level, at, cut)
+    spec end = stage(self, pages)
+    prove every saved: Nodes {
+      if @was_sound(start, saved, page, level) {
+        is_updated(start.over(saved), end.over(saved), page, level, none)
+      }
+    } by {
+      reshaping.updated_again(start.over(saved), middle.over(saved), end.over(saved), page, level)
+    }
+  }
+}
+
+fn TreeEditor.force_split(
+  edit self,
+  edit pages: PageFile,
+  page: Size,
+  level: Size,
+  at: Size,
+  cut: Cut,
+) {
+  spec start = stage(old self, old pages)
+  claim @remembers_reads(start) and pages.page_count() >= start.page_count
+  claim every saved: Nodes {
+    if succeeds and @was_sound(start, saved, page, level) {
+      is_updated(start.over(saved), stage(self, pages).over(saved), page, level, none)
+    }
+  }
+
+  child = copy @nodes.branch(page).children[at]
+  spec parent = @nodes.branch(page)
+  halves = @split(edit pages, child, level - 1, cut, :forced)
+  spec middle = stage(self, pages)
+  prove every saved: Nodes {
+    if @was_sound(start, saved, page, level) {
+      is_split(start.over(saved), middle.over(saved), child.page, level - 1, none, halves)
+        and middle.over(saved).nodes.get(page) == start.over(saved).nodes.get(page)
+    }
+  } by {
+    reshaping.child_is_sound(start.over(saved), page, level, parent, at)
+  }
+
+  @nodes.replace_child(page, at, halves)
+  spec end = stage(self, pages)
+  prove every saved: Nodes {
+    if @was_sound(start, saved, page, level) {
+      is_updated(start.over(saved), end.over(saved), page, level, none)
+    }
+  } by {
+    reshaping.child_split(
+      start.over(saved),
+      middle.over(saved),
+      end.over(saved),
+      page,
+      level,
+      parent,
+      at,
+      none,
+      halves,
+    )
+  }
 }
