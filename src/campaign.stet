@@ -1,11 +1,11 @@
 // The storage engine: one campaign's tree, register and history, kept in step in one file of pages.
 import bytes { Bytes }
-import ./branch { Link }
 import ./history
-import ./leaf { Leaf }
 import ./page_file { Address, Capacity, Damaged, PageFile, Version }
 import ./register { Register, Seedling, Tag }
-import ./space { Bounds, Point, everywhere }
+import ./reshaping { Event }
+import ./soundness { Nodes }
+import ./space { Bounds, Point }
 import ./totals { Status, Totals, Update }
 import ./tree { Tree }
 import ./tree_editor { TreeEditor }
@@ -35,11 +35,11 @@ pub type Refusal = unknown_tag(Tag) | tag_taken(Seedling)
 
 // With no capacity, each page holds as much as fits.
 pub fn create(folder: Path, capacity: Capacity?) {
-  root = Link { page: 1, bounds: everywhere, totals: Totals {} }
-  header = Header { capacity, page_count: 3, tree: Tree { root, level: 0 }, register_root: 2 }
+  (empty, root) = Tree.empty(page: 1)
+  header = Header { capacity, page_count: 3, tree: empty, register_root: 2 }
   page_file.create(folder, [
     bytes.encode(header),
-    bytes.encode(Leaf.empty(everywhere)),
+    bytes.encode(root),
     bytes.encode(register.Node.seedlings([])),
   ])
 }
@@ -116,10 +116,25 @@ pub fn change<E>(folder: Path, work: fn(edit Change) fails E) {
   pages.commit()
 }
 
+// If the tree was sound, it still is, and its seedlings differ by just this update.
+spec fn Change.has_recorded(self, before: Change, point: Point, update: Update) -> Bool {
+  every saved: Nodes {
+    if @tree.nodes.came_from(saved) and before.tree.is_sound(before.pages, saved) {
+      @tree.is_sound(@pages, saved)
+        and @tree.has_recorded(Event { point, update }, before.tree, saved)
+    }
+  }
+}
+
 // Returns false if just this planting was recorded before.
 pub fn Change.plant(edit self, tag: Tag, point: Point) -> Bool {
   // Only a tag that the register doesn't have is added to the totals.
   claim before TreeEditor.apply(_, _, _, _) { Register.find(tag: tag) returned none }
+  claim if succeeds and result {
+    @has_recorded(old self, point, Update { before: none, after: :unchecked })
+  }
+
+  claim if succeeds and not result { identical(@tree, old @tree) }
 
   if @register.find(@pages, tag) is some(known) {
     if known.point != point { fail Refusal.tag_taken(known) }
@@ -132,6 +147,17 @@ pub fn Change.plant(edit self, tag: Tag, point: Point) -> Bool {
 
 // Returns false if the seedling had this status already.
 pub fn Change.mark(edit self, tag: Tag, status: Status) -> Bool {
+  // The mark takes the place of the one that the register had, where that says the seedling stands.
+  claim if succeeds and result {
+    any Register.find(_, _, asked) returned found {
+      asked == tag
+        and found is some(known)
+        and @has_recorded(old self, known.point, Update { before: known.status, after: status })
+    }
+  }
+
+  claim if succeeds and not result { identical(@tree, old @tree) }
+
   known = @register.find(@pages, tag) else fail Refusal.unknown_tag(tag)
   if known.status == status { return false }
   @record(Seedling { ..known, status }, before: known.status)
@@ -140,6 +166,12 @@ pub fn Change.mark(edit self, tag: Tag, status: Status) -> Bool {
 
 // A mark can split a page too, if that was saved when more children fitted on one.
 fn Change.record(edit self, seedling: Seedling, before: Status?) {
+  claim if succeeds {
+    @has_recorded(old self, seedling.point, Update { before, after: seedling.status })
+  }
+
+  claim if succeeds { Register.put(seedling: seedling) returned _ }
+
   cascade = @tree.apply(edit @pages, seedling.point, Update { before, after: seedling.status })
   for split in cascade { @splits.push(history.Entry { tag: seedling.tag, split }) }
   @register.put(edit @pages, seedling)

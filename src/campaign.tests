@@ -1,6 +1,7 @@
 import system { FakeDisk }
 import ./audit
 import ./samples { cube, point }
+import ./space { everywhere }
 
 with Fs, Disk, FileInfo, FileControl = FakeDisk.new()
 

@@ -12,6 +12,7 @@ import ./register { Tag }
 import ./sheets
 import ./space { Bounds, Point, everywhere }
 import ./totals { Status }
+import ./tree_editor
 
 // No command changes a file except by a commit, or by starting a campaign.
 claim never uses files except [
@@ -21,6 +22,9 @@ claim never uses files except [
   page_file.create,
   page_file.PageFile.commit,
 ]
+
+// No command carries on after a cascade that failed partway, and saves what's left of it.
+claim before tree_editor.TreeEditor.finish(_, _) { tree_editor.TreeEditor.apply never failed }
 
 // Counts planted and surviving seedlings by area and period, for the campaign in the folder DIR.
 data Options { folder: cli.File, command: Command }

@@ -56,6 +56,8 @@ fn place_of(seedlings: [Seedling], tag: Tag) -> Int {
 
 // Adds the seedling, or replaces the one that has its tag.
 pub fn Register.put(edit self, edit pages: PageFile, seedling: Seedling) {
+  claim pages.page_count() >= (old pages).page_count()
+
   split_off = @put_below(edit pages, @root, seedling, is_last: true)
   @root.version = pages.next_version()
   added = split_off else return
@@ -72,6 +74,8 @@ fn Register.put_below(
   seedling: Seedling,
   is_last: Bool,
 ) -> Section? {
+  claim pages.page_count() >= (old pages).page_count()
+
   (page, version) = (address.page, pages.next_version())
   @load(pages, address)
   var at = 0

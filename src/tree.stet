@@ -3,10 +3,19 @@ import ./branch { Branch, Link }
 import ./leaf { Leaf }
 import ./page_file { Damaged, PageFile }
 import ./soundness { Nodes, census, is_sound_link }
-import ./space { Bounds }
+import ./space { Bounds, everywhere }
 import ./totals { Status, Totals }
 
 pub data Tree { root: Link, level: Size }
+
+// A tree with no seedlings, and the leaf that has to be saved as this page.
+pub fn Tree.empty(page: Size) -> (Tree, Leaf) {
+  claim is_sound_link(Nodes().with_entry(page, :leaf(result.1)), result.0.root, result.0.level)
+  claim result.0.root.bounds == everywhere and result.1.spots.is_empty()
+
+  root = Link { page, bounds: everywhere, totals: Totals {} }
+  (Tree { root, level: 0 }, Leaf.empty(everywhere))
+}
 
 // A page is accepted only if it has the box and the totals that its parent says it has.
 pub fn read_leaf(pages: PageFile, link: Link) -> Leaf {

@@ -3,11 +3,12 @@
 import ./branch { Branch, Halves, Link }
 import ./choice { Candidate }
 import ./history { Cause, Decision, Split }
+import ./node { Node }
 import ./page_file { Capacity, Damaged, PageFile }
 import ./reshaping { Event, View, is_split, is_updated }
-import ./soundness { Nodes }
-import ./space { Cut, Point }
-import ./totals { Update }
+import ./soundness { Nodes, census, is_sound_link }
+import ./space { Bounds, Cut, Point }
+import ./totals { Status, Update }
 import ./tree { Tree }
 import ./tree_pages { TreePages }
 
@@ -20,11 +21,15 @@ pub type TreeEditor {
   level: Size,
   leaf_capacity: Capacity,
   branch_capacity: Capacity,
-  nodes: TreePages,
+  pub readonly nodes: TreePages,
   cascade: List<Split> = [],  // The splits of the update that's under way.
 }
 
 pub fn TreeEditor.new(saved: Tree, capacity: Capacity?) -> TreeEditor {
+  claim result.root == saved.root
+    and result.level == saved.level
+    and result.nodes.changed.is_empty()
+
   TreeEditor {
     root: saved.root,
     level: saved.level,
@@ -51,9 +56,42 @@ spec fn TreeEditor.was_sound(self, then: Stage, saved: Nodes, page: Size, level:
   @nodes.came_from(saved) and then.over(saved).is_sound(page, level)
 }
 
-spec fn TreeEditor.remembers_reads(self, then: Stage) -> Bool {
+spec fn TreeEditor.has_updated(
+  self,
+  then: Stage,
+  pages: PageFile,
+  page: Size,
+  level: Int,
+  event: Event?,
+) -> Bool {
   every saved: Nodes {
+    if @was_sound(then, saved, page, level) {
+      is_updated(then.over(saved), stage(self, pages).over(saved), page, level, event)
+    }
+  }
+}
+
+// No read has been forgotten since then, and no page given back.
+spec fn TreeEditor.follows(self, then: Stage, pages: PageFile) -> Bool {
+  pages.page_count() >= then.page_count and every saved: Nodes {
     if @nodes.came_from(saved) { then.nodes.came_from(saved) }
+  }
+}
+
+// Every link is true, from the root down, if the file has these pages.
+pub spec fn TreeEditor.is_sound(self, pages: PageFile, saved: Nodes) -> Bool {
+  view = stage(self, pages).over(saved)
+  is_sound_link(view.nodes, @root, @level) and view.has_free_end()
+}
+
+// The tree's seedlings differ from those of `before` by just this event.
+pub spec fn TreeEditor.has_recorded(self, event: Event, before: TreeEditor, saved: Nodes) -> Bool {
+  every area: Bounds {
+    every status: Status {
+      census(@nodes.over(saved), @root.page, @level, area, status)
+        == census(before.nodes.over(saved), before.root.page, before.level, area, status)
+          + reshaping.effect(event, area, status)
+    }
   }
 }
 
@@ -65,10 +103,30 @@ pub fn TreeEditor.apply(
   point: Point,
   update: Update,
 ) -> List<Split> {
+  spec event = Event { point, update }
+
+  // A sound tree stays sound, and the update shows in just the areas that have the point.
+  claim every saved: Nodes {
+    if succeeds and @nodes.came_from(saved) and (old self).is_sound(old pages, saved) {
+      @is_sound(pages, saved) and @has_recorded(event, old self, saved)
+    }
+  }
+
+  claim @follows(stage(old self, old pages), pages)
+
   if @apply_below(edit pages, @root, @level, point, update) is some(halves) {
+    spec middle = stage(self, pages)
     @root.page = pages.allocate()
     @level += 1
     @nodes.put(@root.page, :branch(Branch.above(@root.bounds, halves), @level))
+    spec end = stage(self, pages)
+    prove every saved: Nodes {
+      if @nodes.came_from(saved) and (old self).is_sound(old pages, saved) {
+        end.over(saved).is_sound(@root.page, @level) and @has_recorded(event, old self, saved)
+      }
+    } by {
+      reshaping.new_root(middle.over(saved), end.over(saved), @root.page, @level, halves)
+    }
   }
 
   @root.apply(update, pages.next_version())
@@ -77,6 +135,13 @@ pub fn TreeEditor.apply(
 
 // Writes the changed pages, and returns the tree that they make.
 pub fn TreeEditor.finish(take self, edit pages: PageFile) -> Tree {
+  claim result.root == old @root and result.level == old @level
+  claim every page: Size {
+    if (old @nodes).changed.get(page) is some(contents) {
+      tree_pages.is_written(contents, page, pages)
+    }
+  }
+
   @nodes.write_changes(edit pages)
   Tree { root: @root, level: @level }
 }
@@ -91,28 +156,133 @@ fn TreeEditor.apply_below(
   point: Point,
   update: Update,
 ) -> Halves? {
-  @nodes.load(pages, link, level)
-  if level == 0 {
-    if not @nodes.apply_to_leaf(link.page, point, update) { fail Damaged.page(link.page) }
-  } else {
-    at = @nodes.branch(link.page).find(point)
-    child = copy @nodes.branch(link.page).children[at]
-    match @apply_below(edit pages, child, level - 1, point, update) {
-      some(halves) => @nodes.replace_child(link.page, at, halves)
-      none => @nodes.apply_to_child(link.page, at, update, pages.next_version())
+  spec start = stage(old self, old pages)
+  spec event = Event { point, update }
+  claim @follows(start, pages)
+  claim every saved: Nodes {
+    if succeeds and @was_sound(start, saved, link.page, level) {
+      (before, after) = (start.over(saved), stage(self, pages).over(saved))
+      match result {
+        none => is_updated(before, after, link.page, level, event)
+        some(halves) => is_split(before, after, link.page, level, event, halves)
+      }
     }
   }
 
+  @nodes.load(pages, link, level)
+  if level == 0 {
+    @apply_to_leaf(pages, link.page, point, update)
+  } else {
+    @apply_to_branch(edit pages, link.page, level, point, update)
+  }
+
+  spec middle = stage(self, pages)
   capacity = if level == 0 { @leaf_capacity } else { @branch_capacity }
   if @nodes.get(link.page).entry_count() <= capacity { return none }
   (cut, decision) = @choose_cut(pages, link, level)
-  @split(edit pages, link, level, cut, :overflow(decision))
+  halves = @split(edit pages, link, level, cut, :overflow(decision))
+  spec end = stage(self, pages)
+  prove every saved: Nodes {
+    if @was_sound(start, saved, link.page, level) {
+      is_split(start.over(saved), end.over(saved), link.page, level, event, halves)
+    }
+  } by {
+    (before, full, after) = (start.over(saved), middle.over(saved), end.over(saved))
+    reshaping.updated_and_split(before, full, after, link.page, level, event, halves)
+  }
+
+  halves
+}
+
+fn TreeEditor.apply_to_leaf(edit self, pages: PageFile, page: Size, point: Point, update: Update) {
+  spec start = stage(old self, pages)
+  spec event = Event { point, update }
+  claim @follows(start, pages)
+  claim if succeeds { @has_updated(start, pages, page, 0, event) }
+
+  if not @nodes.apply_to_leaf(page, point, update) { fail Damaged.page(page) }
+  spec end = stage(self, pages)
+  prove every saved: Nodes {
+    if @was_sound(start, saved, page, 0) {
+      is_updated(start.over(saved), end.over(saved), page, 0, event)
+    }
+  } by {
+    reshaping.leaf_updated(start.over(saved), end.over(saved), page, event)
+  }
+}
+
+// Passes the update to the child that has the point, and then brings its link up to date.
+fn TreeEditor.apply_to_branch(
+  edit self,
+  edit pages: PageFile,
+  page: Size,
+  level: Size,
+  point: Point,
+  update: Update,
+) {
+  spec start = stage(old self, old pages)
+  spec event = Event { point, update }
+  claim @follows(start, pages)
+  claim if succeeds { @has_updated(start, pages, page, level, event) }
+
+  at = @nodes.branch(page).find(point)
+  child = copy @nodes.branch(page).children[at]
+  spec parent = @nodes.branch(page)
+  overflow = @apply_below(edit pages, child, level - 1, point, update)
+  spec middle = stage(self, pages)
+  prove every saved: Nodes {
+    if @was_sound(start, saved, page, level) {
+      start.over(saved).is_sound(child.page, level - 1)
+        and start.over(saved).nodes.get(page) == Node.branch(parent, level)
+        and middle.over(saved).nodes.get(page) == start.over(saved).nodes.get(page)
+    }
+  } by {
+    reshaping.child_is_sound(start.over(saved), page, level, parent, at)
+  }
+
+  if overflow is some(halves) {
+    @nodes.replace_child(page, at, halves)
+    spec end = stage(self, pages)
+    prove every saved: Nodes {
+      if @was_sound(start, saved, page, level) {
+        is_updated(start.over(saved), end.over(saved), page, level, event)
+      }
+    } by {
+      (before, below, after) = (start.over(saved), middle.over(saved), end.over(saved))
+      prove before.nodes.get(page) == Node.branch(parent, level)
+      prove below.nodes.get(page) == Node.branch(parent, level)
+      prove reshaping.differ_at(below, after, page, page)
+      prove reshaping.worked_below(before, below, after, page, level, parent, at)
+      prove is_split(before, below, child.page, level - 1, event, halves)
+      reshaping.child_split(before, below, after, page, level, parent, at, event, halves)
+    }
+  } else {
+    @nodes.apply_to_child(page, at, update, pages.next_version())
+    spec end = stage(self, pages)
+    prove every saved: Nodes {
+      if @was_sound(start, saved, page, level) {
+        is_updated(start.over(saved), end.over(saved), page, level, event)
+      }
+    } by {
+      (before, below, after) = (start.over(saved), middle.over(saved), end.over(saved))
+      prove before.nodes.get(page) == Node.branch(parent, level)
+      prove below.nodes.get(page) == Node.branch(parent, level)
+      prove reshaping.differ_at(below, after, page, page)
+      prove reshaping.worked_below(before, below, after, page, level, parent, at)
+      prove is_updated(before, below, child.page, level - 1, event)
+      reshaping.child_updated(before, below, after, page, level, parent, at, event)
+    }
+  }
 }
 
 fn TreeEditor.choose_cut(edit self, pages: PageFile, link: Link, level: Size) -> (Cut, Decision) {
+  claim @nodes.has_only_read(old @nodes)
+
   entries = @nodes.get(link.page).entry_count()
   var candidates = @nodes.get(link.page).candidates()
   for edit candidate in candidates {
+    invariant @nodes.has_only_read(old @nodes)
+
     candidate.forced = @forced_by(candidate.cut, pages, link, level)
   }
 
@@ -122,10 +292,14 @@ fn TreeEditor.choose_cut(edit self, pages: PageFile, link: Link, level: Size) ->
 
 // How many pages below this one are in the cut's way. It needn't read any leaf.
 fn TreeEditor.forced_by(edit self, cut: Cut, pages: PageFile, link: Link, level: Size) -> Size {
+  claim @nodes.has_only_read(old @nodes)
+
   if level == 0 { return 0 }
   @nodes.load(pages, link, level)
   var forced: Size = 0
   for child in @nodes.branch(link.page).children.filter(child => child.bounds.straddles(cut)) {
+    invariant @nodes.has_only_read(old @nodes)
+
     forced += 1 + @forced_by(cut, pages, child, level - 1)
   }
 
@@ -142,7 +316,7 @@ fn TreeEditor.split(
   cause: Cause,
 ) -> Halves {
   spec start = stage(old self, old pages)
-  claim @remembers_reads(start) and pages.page_count() >= start.page_count
+  claim @follows(start, pages)
   claim every saved: Nodes {
     if succeeds and @was_sound(start, saved, link.page, level) {
       is_split(start.over(saved), stage(self, pages).over(saved), link.page, level, none, result)
@@ -191,20 +365,12 @@ fn TreeEditor.split(
 // Splits each child of this branch that's in the cut's way.
 fn TreeEditor.clear_way(edit self, edit pages: PageFile, page: Size, level: Size, cut: Cut) {
   spec start = stage(old self, old pages)
-  claim @remembers_reads(start) and pages.page_count() >= start.page_count
-  claim every saved: Nodes {
-    if succeeds and @was_sound(start, saved, page, level) {
-      is_updated(start.over(saved), stage(self, pages).over(saved), page, level, none)
-    }
-  }
+  claim @follows(start, pages)
+  claim if succeeds { @has_updated(start, pages, page, level, none) }
 
   for at, child in copy @nodes.branch(page).children {
-    invariant @remembers_reads(start) and pages.page_count() >= start.page_count
-    invariant every saved: Nodes {
-      if @was_sound(start, saved, page, level) {
-        is_updated(start.over(saved), stage(self, pages).over(saved), page, level, none)
-      }
-    }
+    invariant @follows(start, pages)
+    invariant @has_updated(start, pages, page, level, none)
 
     if not child.bounds.straddles(cut) { continue }
     spec middle = stage(self, pages)
@@ -229,12 +395,8 @@ fn TreeEditor.force_split(
   cut: Cut,
 ) {
   spec start = stage(old self, old pages)
-  claim @remembers_reads(start) and pages.page_count() >= start.page_count
-  claim every saved: Nodes {
-    if succeeds and @was_sound(start, saved, page, level) {
-      is_updated(start.over(saved), stage(self, pages).over(saved), page, level, none)
-    }
-  }
+  claim @follows(start, pages)
+  claim if succeeds { @has_updated(start, pages, page, level, none) }
 
   child = copy @nodes.branch(page).children[at]
   spec parent = @nodes.branch(page)

@@ -35,12 +35,15 @@ pub spec fn TreePages.came_from(self, saved: Nodes) -> Bool {
 // The whole tree, with the changes so far.
 pub spec fn TreePages.over(self, saved: Nodes) -> Nodes { saved.union(@changed) }
 
+pub spec fn TreePages.has_only_read(self, before: TreePages) -> Bool {
+  identical(@changed, before.changed) and every saved: Nodes {
+    if @came_from(saved) { before.came_from(saved) }
+  }
+}
+
 // Reads the page, unless it's here already. Every method but `put` needs it to be.
 pub fn TreePages.load(edit self, pages: PageFile, link: Link, level: Size) {
-  claim identical(@changed, old @changed)
-  claim every saved: Nodes {
-    if @came_from(saved) { (old self).came_from(saved) }
-  }
+  claim @has_only_read(old self)
 
   if @cache.has(link.page) { return }
   contents: Node = if level == 0 {
@@ -91,6 +94,10 @@ pub fn TreePages.apply_to_leaf(edit self, page: Size, point: Point, update: Upda
 
 pub fn TreePages.apply_to_child(edit self, page: Size, at: Size, update: Update, version: Version) {
   claim @changed_just(page, old self)
+  claim (old self).get(page) is :branch(was, level)
+    and @changed.get(page) is some(:branch(now, its_level))
+    and its_level == level
+    and now.has_applied(was, at, update)
 
   :branch(contents, level) = edit @cache.change(page) else panic("only branches have children")
   contents.apply(at, update, version)
@@ -99,6 +106,10 @@ pub fn TreePages.apply_to_child(edit self, page: Size, at: Size, update: Update,
 
 pub fn TreePages.replace_child(edit self, page: Size, at: Size, halves: Halves) {
   claim @changed_just(page, old self)
+  claim (old self).get(page) is :branch(was, level)
+    and @changed.get(page) is some(:branch(now, its_level))
+    and its_level == level
+    and now.has_replaced(was, at, halves)
 
   :branch(contents, level) = edit @cache.change(page) else panic("only branches have children")
   contents.replace_child(at, halves)

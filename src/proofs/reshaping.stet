@@ -39,7 +39,7 @@ proof fn depends_only_on_its_box(before: View, after: View, page: Size, level: I
 }
 
 // These two pages may differ, but no others do.
-spec fn differ_at(before: View, after: View, a: Size, b: Size) -> Bool {
+pub spec fn differ_at(before: View, after: View, a: Size, b: Size) -> Bool {
   every other: Size {
     other == a or other == b or after.nodes.get(other) == before.nodes.get(other)
   }
@@ -64,11 +64,12 @@ pub proof fn child_is_sound(view: View, page: Size, level: Size, parent: Branch,
     and its == parent
   require 0 <= at < parent.children.size
   claim view.is_sound(parent.children[at].page, level - 1)
+  claim view.nodes.get(page) == Node.branch(parent, level)
 }
 
 // `middle` is after work below the child `at` of this page, and `after` is once the page has been
 // rewritten too.
-spec fn worked_below(
+pub spec fn worked_below(
   before: View,
   middle: View,
   after: View,
@@ -357,4 +358,26 @@ pub proof fn page_split(
       )
     }
   }
+}
+
+pub proof fn new_root(before: View, after: View, root: Size, level: Size, halves: Halves) {
+  require before.has_free_end()
+    and root >= before.page_count
+    and differ_at(before, after, root, root)
+  require is_sound_link(before.nodes, halves.low, level - 1)
+    and is_sound_link(before.nodes, halves.high, level - 1)
+  require after.nodes.get(root) is some(:branch(top, its_level))
+    and its_level == level
+    and top.children == [halves.low, halves.high]
+  claim is_sound(after.nodes, root, level)
+  claim every area: Bounds {
+    every status: Status {
+      census(after.nodes, root, level, area, status)
+        == census(before.nodes, halves.low.page, level - 1, area, status)
+          + census(before.nodes, halves.high.page, level - 1, area, status)
+    }
+  }
+
+  ignores_pages_above(before, after, root, root, halves.low.page, level - 1)
+  ignores_pages_above(before, after, root, root, halves.high.page, level - 1)
 }
