@@ -10,6 +10,9 @@ pub data Candidate {
 
 pub fn Candidate.fuller_half(self) -> Size { max(@low, @high) }
 
+// Both halves have fewer entries than the page had.
+pub spec fn Candidate.relieves(self, entries: Int) -> Bool { @low < entries and @high < entries }
+
 // Neither half keeps over two thirds of the entries, or else no other cut comes closer to that.
 pub spec fn is_balanced(candidate: Candidate, candidates: [Candidate], entries: Int) -> Bool {
   (3 * candidate.low <= 2 * entries and 3 * candidate.high <= 2 * entries)

@@ -50,14 +50,31 @@ pub fn Node.link(self, page: Size, version: Version) -> Link {
 }
 
 pub spec fn Node.is_measured_by(self, candidate: Candidate) -> Bool {
+  (low, high) = @sides(candidate.cut)
+  @bounds().straddles(candidate.cut) and candidate.low == low and candidate.high == high
+}
+
+// The entries that each half would have. A child that's cut counts in both.
+pub spec fn Node.sides(self, cut: Cut) -> (Int, Int) {
   match self {
-    :leaf(page) => page.is_measured_by(candidate)
-    :branch(page, _) => page.is_measured_by(candidate)
+    :leaf(page) => (
+      page.spots.count(spot => spot.point.is_below(cut)),
+      page.spots.count(spot => not spot.point.is_below(cut)),
+    )
+    :branch(page, _) => (
+      page.children.count(child => child.bounds.low.is_below(cut)),
+      page.children.count(child => not child.bounds.high.is_below(cut)),
+    )
   }
 }
 
 // The caller has to fill in what each would force.
 pub fn Node.candidates(self) -> List<Candidate> {
+  claim every candidate in result { @is_measured_by(candidate) }
+  claim if @entry_count() >= 2 and not (self is :leaf(page) and not page.has_distinct_spots()) {
+    any candidate in result { candidate.relieves(@entry_count()) }
+  }
+
   match self {
     :leaf(page) => page.candidates()
     :branch(page, _) => page.candidates()
@@ -67,6 +84,10 @@ pub fn Node.candidates(self) -> List<Candidate> {
 // Returns the low half and the high half. Any child in the cut's way has to be split first.
 pub fn Node.split(self, cut: Cut) -> (Node, Node) {
   claim @is_dealt_into(result.0, result.1, cut)
+  claim result.0.entry_count() == @sides(cut).0 and result.1.entry_count() == @sides(cut).1
+  claim if self is :branch(page, _) {
+    every child in page.children { not child.bounds.straddles(cut) }
+  }
 
   match self {
     :leaf(page) => {

@@ -2,10 +2,11 @@
 part proofs/reshaping
 
 import ./branch { Branch, Halves, Link }
+import ./choice { Candidate }
 import ./leaf
 import ./node { Node }
-import ./soundness { Nodes, census, describes, is_sound, is_sound_link }
-import ./space { Bounds, Point, everywhere }
+import ./soundness { Nodes, census, crossed, describes, is_sound, is_sound_link }
+import ./space { Bounds, Cut, Point, everywhere }
 import ./totals { Status, Update }
 
 // A whole tree at one moment. New pages are numbered from `page_count`.
@@ -62,6 +63,39 @@ pub spec fn is_split(
           == census(before.nodes, page, level, area, status) + effect(event, area, status)
       }
     }
+}
+
+// The candidate's three figures are true of this page.
+pub spec fn View.bears_out(self, candidate: Candidate, page: Size, level: Int) -> Bool {
+  @nodes.get(page) is some(found)
+    and found.is_measured_by(candidate)
+    and candidate.forced == crossed(@nodes, page, level, candidate.cut)
+}
+
+// A split came out as its figures said. It added a page, and one more for each that it crossed.
+pub spec fn is_as_weighed(
+  before: View,
+  after: View,
+  page: Size,
+  level: Int,
+  halves: Halves,
+) -> Bool {
+  after.page_count == before.page_count + 1 + crossed(before.nodes, page, level, halves.cut)
+    and before.nodes.get(page) is some(whole)
+    and after.nodes.get(halves.low.page) is some(low)
+    and after.nodes.get(halves.high.page) is some(high)
+    and low.entry_count() == whole.sides(halves.cut).0
+    and high.entry_count() == whole.sides(halves.cut).1
+}
+
+// Some of the forced splits have been made, and the figures still add up.
+pub spec fn is_on_course(before: View, after: View, page: Size, level: Int, cut: Cut) -> Bool {
+  is_updated(before, after, page, level, none)
+    and after.page_count + crossed(after.nodes, page, level, cut)
+      == before.page_count + crossed(before.nodes, page, level, cut)
+    and before.nodes.get(page) is some(was)
+    and after.nodes.get(page) is some(now)
+    and now.sides(cut) == was.sides(cut)
 }
 
 // Each page that has changed is new, or else was inside this page's box and no higher.

@@ -2,7 +2,7 @@
 import ./branch { Link }
 import ./leaf
 import ./node { Node }
-import ./space { Bounds, everywhere }
+import ./space { Bounds, Cut, everywhere }
 import ./totals { Status }
 
 // All of a tree's pages, by number.
@@ -17,6 +17,18 @@ pub spec fn census(nodes: Nodes, page: Size, level: Int, area: Bounds, status: S
     some(:leaf(contents)) => leaf.tally(contents.spots, area, status)
     some(:branch(contents, _)) if level > 0 =>
       contents.children.sum(child => census(nodes, child.page, level - 1, area, status))
+    else => 0
+  }
+}
+
+// The pages below this one, at any depth, that the cut goes through.
+pub spec fn crossed(nodes: Nodes, page: Size, level: Int, cut: Cut) -> Int {
+  decreases max(level, 0)
+
+  match nodes.get(page) {
+    some(:branch(contents, _)) if level > 0 => contents.children.sum(child => {
+      if child.bounds.straddles(cut) { 1 + crossed(nodes, child.page, level - 1, cut) } else { 0 }
+    })
     else => 0
   }
 }

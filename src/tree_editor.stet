@@ -5,8 +5,8 @@ import ./choice { Candidate }
 import ./history { Cause, Decision, Split }
 import ./node { Node }
 import ./page_file { Capacity, Damaged, PageFile }
-import ./reshaping { Event, View, is_split, is_updated }
-import ./soundness { Nodes, census, is_sound_link }
+import ./reshaping { Event, View, is_as_weighed, is_on_course, is_split, is_updated }
+import ./soundness { Nodes, census, crossed, is_sound_link }
 import ./space { Bounds, Cut, Point }
 import ./totals { Status, Update }
 import ./tree { Tree }
@@ -71,6 +71,21 @@ spec fn TreeEditor.has_updated(
   }
 }
 
+spec fn TreeEditor.is_on_course(
+  self,
+  then: Stage,
+  pages: PageFile,
+  page: Size,
+  level: Int,
+  cut: Cut,
+) -> Bool {
+  every saved: Nodes {
+    if @was_sound(then, saved, page, level) {
+      is_on_course(then.over(saved), stage(self, pages).over(saved), page, level, cut)
+    }
+  }
+}
+
 // No read has been forgotten since then, and no page given back.
 spec fn TreeEditor.follows(self, then: Stage, pages: PageFile) -> Bool {
   pages.page_count() >= then.page_count and every saved: Nodes {
@@ -113,6 +128,13 @@ pub fn TreeEditor.apply(
   }
 
   claim @follows(stage(old self, old pages), pages)
+
+  // A page that overflows is split by the cut that was just chosen.
+  claim before TreeEditor.split(_, _, _, _, cut, cause) {
+    if cause is :overflow(decision) {
+      last TreeEditor.choose_cut returned chosen and chosen == (cut, decision)
+    }
+  }
 
   if @apply_below(edit pages, @root, @level, point, update) is some(halves) {
     spec middle = stage(self, pages)
@@ -276,29 +298,112 @@ fn TreeEditor.apply_to_branch(
 }
 
 fn TreeEditor.choose_cut(edit self, pages: PageFile, link: Link, level: Size) -> (Cut, Decision) {
+  spec start = stage(old self, pages)
   claim @nodes.has_only_read(old @nodes)
 
-  entries = @nodes.get(link.page).entry_count()
-  var candidates = @nodes.get(link.page).candidates()
-  for edit candidate in candidates {
-    invariant @nodes.has_only_read(old @nodes)
-
-    candidate.forced = @forced_by(candidate.cut, pages, link, level)
+  // The cut is balanced and relieves the page, and no balanced candidate goes through fewer pages.
+  claim if succeeds {
+    any TreeEditor.weigh_cuts(_, _, _, _) returned candidates {
+      every saved: Nodes {
+        if @was_sound(start, saved, link.page, level) {
+          is_best(result.0, result.1, candidates, start.over(saved), link.page, level)
+        }
+      }
+    }
   }
 
+  entries = @nodes.get(link.page).entry_count()
+  candidates = @weigh_cuts(pages, link, level)
   Candidate { cut, low, high, forced } = choice.choose(candidates, entries)
   (cut, Decision { considered: candidates.size, low, high, forced })
 }
 
+spec fn is_best(
+  cut: Cut,
+  decision: Decision,
+  candidates: [Candidate],
+  view: View,
+  page: Size,
+  level: Int,
+) -> Bool {
+  full = view.nodes.get(page) else return false
+  entries = full.entry_count()
+  chosen = Candidate { cut, low: decision.low, high: decision.high, forced: decision.forced }
+  candidates.has(chosen)
+    and choice.is_balanced(chosen, candidates, entries)
+    and (entries < 2 or chosen.relieves(entries))
+    and every other in candidates {
+      view.bears_out(other, page, level)
+        and (not choice.is_balanced(other, candidates, entries) or chosen.forced <= other.forced)
+    }
+}
+
+fn TreeEditor.weigh_cuts(edit self, pages: PageFile, link: Link, level: Size) -> List<Candidate> {
+  spec start = stage(old self, pages)
+  claim @nodes.has_only_read(old @nodes)
+
+  // Each candidate's figures are true, and a full page has one that relieves it.
+  claim every saved: Nodes {
+    if succeeds and @was_sound(start, saved, link.page, level) {
+      every candidate in result { start.over(saved).bears_out(candidate, link.page, level) }
+    }
+  }
+
+  claim every saved: Nodes {
+    if succeeds
+        and @was_sound(start, saved, link.page, level)
+        and start.over(saved).nodes.get(link.page) is some(full)
+        and full.entry_count() >= 2 {
+      any candidate in result { candidate.relieves(full.entry_count()) }
+    }
+  }
+
+  measured = @nodes.get(link.page).candidates()
+  var weighed = List<Candidate>()
+  for at, candidate in measured {
+    invariant @nodes.has_only_read(old @nodes)
+    invariant weighed.size == at and every done in 0..at {
+      weighed[done] == Candidate { ..measured[done], forced: weighed[done].forced }
+    }
+
+    invariant every saved: Nodes {
+      if @was_sound(start, saved, link.page, level) {
+        every done in weighed {
+          done.forced == crossed(start.over(saved).nodes, link.page, level, done.cut)
+        }
+      }
+    }
+
+    weighed.push(Candidate { ..candidate, forced: @forced_by(candidate.cut, pages, link, level) })
+  }
+
+  weighed
+}
+
 // How many pages below this one are in the cut's way. It needn't read any leaf.
 fn TreeEditor.forced_by(edit self, cut: Cut, pages: PageFile, link: Link, level: Size) -> Size {
+  spec start = stage(old self, pages)
   claim @nodes.has_only_read(old @nodes)
+  claim every saved: Nodes {
+    if succeeds and @was_sound(start, saved, link.page, level) {
+      result == crossed(start.over(saved).nodes, link.page, level, cut)
+    }
+  }
 
   if level == 0 { return 0 }
   @nodes.load(pages, link, level)
+  spec loaded = @nodes
+  in_the_way = @nodes.branch(link.page).children.filter(child => child.bounds.straddles(cut))
   var forced: Size = 0
-  for child in @nodes.branch(link.page).children.filter(child => child.bounds.straddles(cut)) {
-    invariant @nodes.has_only_read(old @nodes)
+  for at, child in in_the_way {
+    invariant @nodes.has_only_read(loaded)
+    invariant every saved: Nodes {
+      if @was_sound(start, saved, link.page, level) {
+        forced == in_the_way[..at].sum(
+          done => 1 + crossed(start.over(saved).nodes, done.page, level - 1, cut)
+        )
+      }
+    }
 
     forced += 1 + @forced_by(cut, pages, child, level - 1)
   }
@@ -323,9 +428,17 @@ fn TreeEditor.split(
     }
   }
 
+  claim if succeeds { result.cut == cut }
+  claim every saved: Nodes {
+    if succeeds and @was_sound(start, saved, link.page, level) {
+      is_as_weighed(start.over(saved), stage(self, pages).over(saved), link.page, level, result)
+    }
+  }
+
   @nodes.load(pages, link, level)
   new_page = pages.allocate()
   @cascade.push(Split { page: link.page, new_page, level, cut, cause })
+  spec allocated = stage(self, pages)
   if level > 0 { @clear_way(edit pages, link.page, level, cut) }
   spec cleared = stage(self, pages)
   prove every saved: Nodes {
@@ -337,6 +450,19 @@ fn TreeEditor.split(
 
   (low, high) = @nodes.get(link.page).split(cut)
   spec dealt = (low, high)
+  prove every saved: Nodes {
+    if @was_sound(start, saved, link.page, level) {
+      cleared.page_count
+          == start.page_count + 1 + crossed(start.over(saved).nodes, link.page, level, cut)
+        and start.over(saved).nodes.get(link.page) is some(whole)
+        and low.entry_count() == whole.sides(cut).0
+        and high.entry_count() == whole.sides(cut).1
+    }
+  } by {
+    prove is_on_course(allocated.over(saved), cleared.over(saved), link.page, level, cut)
+    prove crossed(cleared.over(saved).nodes, link.page, level, cut) == 0
+  }
+
   version = pages.next_version()
   halves = Halves { cut, low: low.link(link.page, version), high: high.link(new_page, version) }
   @nodes.put(link.page, low)
@@ -366,11 +492,11 @@ fn TreeEditor.split(
 fn TreeEditor.clear_way(edit self, edit pages: PageFile, page: Size, level: Size, cut: Cut) {
   spec start = stage(old self, old pages)
   claim @follows(start, pages)
-  claim if succeeds { @has_updated(start, pages, page, level, none) }
+  claim if succeeds { @is_on_course(start, pages, page, level, cut) }
 
   for at, child in copy @nodes.branch(page).children {
     invariant @follows(start, pages)
-    invariant @has_updated(start, pages, page, level, none)
+    invariant @is_on_course(start, pages, page, level, cut)
 
     if not child.bounds.straddles(cut) { continue }
     spec middle = stage(self, pages)
@@ -378,10 +504,17 @@ fn TreeEditor.clear_way(edit self, edit pages: PageFile, page: Size, level: Size
     spec end = stage(self, pages)
     prove every saved: Nodes {
       if @was_sound(start, saved, page, level) {
-        is_updated(start.over(saved), end.over(saved), page, level, none)
+        is_on_course(start.over(saved), end.over(saved), page, level, cut)
       }
     } by {
-      reshaping.updated_again(start.over(saved), middle.over(saved), end.over(saved), page, level)
+      reshaping.stays_on_course(
+        start.over(saved),
+        middle.over(saved),
+        end.over(saved),
+        page,
+        level,
+        cut,
+      )
     }
   }
 }
@@ -396,7 +529,7 @@ fn TreeEditor.force_split(
 ) {
   spec start = stage(old self, old pages)
   claim @follows(start, pages)
-  claim if succeeds { @has_updated(start, pages, page, level, none) }
+  claim if succeeds { @is_on_course(start, pages, page, level, cut) }
 
   child = copy @nodes.branch(page).children[at]
   spec parent = @nodes.branch(page)
@@ -405,6 +538,8 @@ fn TreeEditor.force_split(
   prove every saved: Nodes {
     if @was_sound(start, saved, page, level) {
       is_split(start.over(saved), middle.over(saved), child.page, level - 1, none, halves)
+        and is_as_weighed(start.over(saved), middle.over(saved), child.page, level - 1, halves)
+        and start.over(saved).nodes.get(page) == Node.branch(parent, level)
         and middle.over(saved).nodes.get(page) == start.over(saved).nodes.get(page)
     }
   } by {
@@ -415,19 +550,11 @@ fn TreeEditor.force_split(
   spec end = stage(self, pages)
   prove every saved: Nodes {
     if @was_sound(start, saved, page, level) {
-      is_updated(start.over(saved), end.over(saved), page, level, none)
+      is_on_course(start.over(saved), end.over(saved), page, level, cut)
     }
   } by {
-    reshaping.child_split(
-      start.over(saved),
-      middle.over(saved),
-      end.over(saved),
-      page,
-      level,
-      parent,
-      at,
-      none,
-      halves,
-    )
+    (before, below, after) = (start.over(saved), middle.over(saved), end.over(saved))
+    prove reshaping.worked_below(before, below, after, page, level, parent, at)
+    reshaping.child_forced(before, below, after, page, level, parent, at, halves)
   }
 }

@@ -6,6 +6,9 @@ part of reshaping
 spec fn is_untouched(before: View, after: View, page: Size, level: Int) -> Bool {
   is_sound(after.nodes, page, level)
     and after.nodes.get(page) == before.nodes.get(page)
+    and (every cut: Cut {
+      crossed(after.nodes, page, level, cut) == crossed(before.nodes, page, level, cut)
+    })
     and every area: Bounds {
       every status: Status {
         census(after.nodes, page, level, area, status)
@@ -261,16 +264,95 @@ pub proof fn child_split(
   }
 }
 
+pub proof fn child_forced(
+  before: View,
+  middle: View,
+  after: View,
+  page: Size,
+  level: Size,
+  parent: Branch,
+  at: Int,
+  halves: Halves,
+) {
+  require worked_below(before, middle, after, page, level, parent, at)
+  require is_split(before, middle, parent.children[at].page, level - 1, none, halves)
+  require is_as_weighed(before, middle, parent.children[at].page, level - 1, halves)
+  require after.nodes.get(page) is some(:branch(now, its_level))
+    and its_level == level
+    and now.has_replaced(parent, at, halves)
+  claim is_on_course(before, after, page, level, halves.cut)
+
+  child_split(before, middle, after, page, level, parent, at, none, halves)
+  leaves_the_rest(before, middle, after, page, level, parent, at)
+  prove halves.make_up(parent.children[at].bounds)
+  crosses_fewer(before.nodes, after.nodes, parent.children, at, halves, level - 1)
+  keeps_sides(parent.children, at, halves)
+}
+
+proof fn keeps_sides(children: [Link], at: Int, halves: Halves) {
+  require 0 <= at < children.size and halves.make_up(children[at].bounds)
+
+  spec replaced = children.with_item_at(at, halves.low) + [halves.high]
+  claim replaced.count(child => child.bounds.low.is_below(halves.cut))
+    == children.count(child => child.bounds.low.is_below(halves.cut))
+  claim replaced.count(child => not child.bounds.high.is_below(halves.cut))
+    == children.count(child => not child.bounds.high.is_below(halves.cut))
+}
+
+spec fn crossed_among(nodes: Nodes, children: [Link], level: Int, cut: Cut) -> Int {
+  children.sum(child => if child.bounds.straddles(cut) {
+    1 + crossed(nodes, child.page, level, cut)
+  } else {
+    0
+  })
+}
+
+proof fn crosses_fewer(
+  before: Nodes,
+  after: Nodes,
+  children: [Link],
+  at: Int,
+  halves: Halves,
+  level: Int,
+) {
+  require 0 <= at < children.size and halves.make_up(children[at].bounds)
+  require every other, child in children {
+    if other != at {
+      crossed(after, child.page, level, halves.cut)
+        == crossed(before, child.page, level, halves.cut)
+    }
+  }
+
+  claim crossed_among(
+    after,
+    children.with_item_at(at, halves.low) + [halves.high],
+    level,
+    halves.cut,
+  )
+    == crossed_among(before, children, level, halves.cut)
+      - 1
+      - crossed(before, children[at].page, level, halves.cut)
+
+  prove not halves.low.bounds.straddles(halves.cut) and not halves.high.bounds.straddles(halves.cut)
+}
+
 proof fn changes_add_up(before: View, middle: View, after: View, page: Size, level: Int) {
   require changes_only(before, middle, page, level) and changes_only(middle, after, page, level)
   require middle.box(page) == before.box(page)
   claim changes_only(before, after, page, level)
 }
 
-pub proof fn updated_again(before: View, middle: View, after: View, page: Size, level: Int) {
-  require is_updated(before, middle, page, level, none)
-    and is_updated(middle, after, page, level, none)
-  claim is_updated(before, after, page, level, none)
+pub proof fn stays_on_course(
+  before: View,
+  middle: View,
+  after: View,
+  page: Size,
+  level: Int,
+  cut: Cut,
+) {
+  require is_on_course(before, middle, page, level, cut)
+    and is_on_course(middle, after, page, level, cut)
+  claim is_on_course(before, after, page, level, cut)
 
   changes_add_up(before, middle, after, page, level)
 }
