@@ -63,14 +63,9 @@ fn inner_edges(bounds: Bounds, children: [Link]) -> List<Cut> {
   }
 
   var edges = List<Cut>()
-  spec var done = 0
   for child in children {
     invariant every edge in edges { bounds.straddles(edge) }
-    invariant 0 <= done <= children.size and every cut: Cut {
-      if is_inner_edge(cut, bounds, children[..done]) { edges.has(cut) }
-    }
 
-    spec done += 1
     for axis in Axis.all {
       edge = Cut { axis, at: child.bounds.low.along(axis) }
       if bounds.straddles(edge) { edges.push(edge) }

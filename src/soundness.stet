@@ -69,9 +69,7 @@ pub proof fn stays_in_its_box(nodes: Nodes, link: Link, level: Int, area: Bounds
   }
 
   if nodes.get(link.page) is some(:branch(contents, _)) {
-    prove every child in contents.children { link.bounds.encloses(child.bounds) } by {
-      branch.encloses_child(contents, child)
-    }
+    prove every child in contents.children { link.bounds.encloses(child.bounds) }
 
     prove every child in contents.children {
       (if not area.overlaps(link.bounds) {

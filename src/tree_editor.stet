@@ -258,8 +258,6 @@ fn TreeEditor.apply_to_branch(
         and start.over(saved).nodes.get(page) == Node.branch(parent, level)
         and middle.over(saved).nodes.get(page) == start.over(saved).nodes.get(page)
     }
-  } by {
-    reshaping.child_is_sound(start.over(saved), page, level, parent, at)
   }
 
   if overflow is some(halves) {
@@ -361,17 +359,8 @@ fn TreeEditor.weigh_cuts(edit self, pages: PageFile, link: Link, level: Size) ->
   measured = @nodes.get(link.page).candidates()
   var weighed = List<Candidate>()
   for at, candidate in measured {
-    invariant @nodes.has_only_read(old @nodes)
     invariant weighed.size == at and every done in 0..at {
       weighed[done] == Candidate { ..measured[done], forced: weighed[done].forced }
-    }
-
-    invariant every saved: Nodes {
-      if @was_sound(start, saved, link.page, level) {
-        every done in weighed {
-          done.forced == crossed(start.over(saved).nodes, link.page, level, done.cut)
-        }
-      }
     }
 
     weighed.push(Candidate { ..candidate, forced: @forced_by(candidate.cut, pages, link, level) })
@@ -495,7 +484,6 @@ fn TreeEditor.clear_way(edit self, edit pages: PageFile, page: Size, level: Size
   claim if succeeds { @is_on_course(start, pages, page, level, cut) }
 
   for at, child in copy @nodes.branch(page).children {
-    invariant @follows(start, pages)
     invariant @is_on_course(start, pages, page, level, cut)
 
     if not child.bounds.straddles(cut) { continue }
@@ -542,8 +530,6 @@ fn TreeEditor.force_split(
         and start.over(saved).nodes.get(page) == Node.branch(parent, level)
         and middle.over(saved).nodes.get(page) == start.over(saved).nodes.get(page)
     }
-  } by {
-    reshaping.child_is_sound(start.over(saved), page, level, parent, at)
   }
 
   @nodes.replace_child(page, at, halves)

@@ -34,8 +34,6 @@ proof fn depends_only_on_its_box(before: View, after: View, page: Size, level: I
     prove every child in contents.children {
       is_untouched(before, after, child.page, level - 1)
     } by {
-      branch.encloses_child(contents, child)
-      prove before.box(child.page) == child.bounds
       depends_only_on_its_box(before, after, child.page, level - 1)
     }
   }
@@ -105,8 +103,6 @@ proof fn leaves_sibling(
   claim is_sound_link(after.nodes, parent.children[other], level - 1)
 
   (child, sibling) = (parent.children[at], parent.children[other])
-  prove is_sound_link(before.nodes, sibling, level - 1)
-  prove before.box(child.page) == child.bounds and before.box(sibling.page) == sibling.bounds
   branch.children_are_apart(parent, at, other)
   depends_only_on_its_box(before, after, sibling.page, level - 1)
 }
@@ -132,7 +128,6 @@ proof fn leaves_the_rest(
   }
 
   branch.encloses_child(parent, parent.children[at])
-  prove before.box(parent.children[at].page) == parent.children[at].bounds
 }
 
 // Adds up the children, where only the one `at` has changed.
@@ -200,7 +195,6 @@ pub proof fn child_updated(
   if after.nodes.get(page) is some(:branch(contents, _)) {
     prove describes(before.nodes, parent.children[at], level - 1)
     prove is_sound_link(after.nodes, contents.children[at], level - 1)
-    prove is_sound(after.nodes, page, level)
     prove every area: Bounds {
       every status: Status {
         census(after.nodes, page, level, area, status)
@@ -284,7 +278,6 @@ pub proof fn child_forced(
 
   child_split(before, middle, after, page, level, parent, at, none, halves)
   leaves_the_rest(before, middle, after, page, level, parent, at)
-  prove halves.make_up(parent.children[at].bounds)
   crosses_fewer(before.nodes, after.nodes, parent.children, at, halves, level - 1)
   keeps_sides(parent.children, at, halves)
 }
@@ -336,12 +329,6 @@ proof fn crosses_fewer(
   prove not halves.low.bounds.straddles(halves.cut) and not halves.high.bounds.straddles(halves.cut)
 }
 
-proof fn changes_add_up(before: View, middle: View, after: View, page: Size, level: Int) {
-  require changes_only(before, middle, page, level) and changes_only(middle, after, page, level)
-  require middle.box(page) == before.box(page)
-  claim changes_only(before, after, page, level)
-}
-
 pub proof fn stays_on_course(
   before: View,
   middle: View,
@@ -353,8 +340,6 @@ pub proof fn stays_on_course(
   require is_on_course(before, middle, page, level, cut)
     and is_on_course(middle, after, page, level, cut)
   claim is_on_course(before, after, page, level, cut)
-
-  changes_add_up(before, middle, after, page, level)
 }
 
 pub proof fn updated_and_split(
@@ -369,8 +354,6 @@ pub proof fn updated_and_split(
   require is_updated(before, middle, page, level, event)
     and is_split(middle, after, page, level, none, halves)
   claim is_split(before, after, page, level, event, halves)
-
-  changes_add_up(before, middle, after, page, level)
 }
 
 // The link has the box and the totals of the page itself.
@@ -428,11 +411,6 @@ pub proof fn page_split(
           == census(middle.nodes, page, level, area, status)
       }
     } by {
-      permutation_sum(
-        low_half.children + high_half.children,
-        contents.children,
-        child => census(after.nodes, child.page, level - 1, area, status),
-      )
       sum_same(
         contents.children,
         child => census(after.nodes, child.page, level - 1, area, status),
