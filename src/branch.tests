@@ -40,6 +40,17 @@ test "every branch that cuts can make reads back" (cuts: List<(u8, Axis, Inside)
   }
 
   expect bytes.try_decode<Branch>(bytes.encode(page)) == page
+
+  // So do its halves, whichever cut it's split by.
+  for candidate in page.candidates() {
+    var cleared = copy page
+    for at, child in page.children {
+      if child.bounds.straddles(candidate.cut) { cleared.cut_child(at, candidate.cut) }
+    }
+
+    (low, high) = cleared.split(candidate.cut)
+    for half in [low, high] { expect bytes.try_decode<Branch>(bytes.encode(half)) == half }
+  }
 }
 
 // Whether a branch over days 0 to 9 is accepted, if its children have these first and last days.

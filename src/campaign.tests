@@ -1,3 +1,4 @@
+import random
 import system { FakeDisk }
 import ./audit
 import ./samples { cube, point }
@@ -166,4 +167,33 @@ test "any page that goes back to an older version is noticed, and changes no ans
       Fs.files["db/pages"] = latest
     }
   }
+}
+
+test "a mark splits any page that it finds over capacity, and records that" {
+  create("db", 12)
+  change("db", (edit draft) => for tag in 0..70 { _ = draft.plant(tag, point(tag, tag, tag)) })
+  before = audit.check(Snapshot.open("db"))
+  var pages = PageFile.open_to_write("db")
+  pages.write(0, Header { ..read_header(pages), capacity: 8 })
+  pages.commit()
+  _ = take pages
+
+  change("db", (edit draft) => mark_alternately(edit draft, 70, round: 0))
+  saved = Snapshot.open("db")
+  after = audit.check(saved)
+  expect after.splits > before.splits and after.boxes == after.splits + saved.header.tree.level + 1
+  expect saved.count(cube(0, 9)) == Totals { survived: 5, died: 5 }
+}
+
+test "whichever pages go back together, the answers are all from one moment" {
+  copies = grow_a_road()
+  var mixed = copy copies[2], rng = random.new(u64(each(0..24)))
+  for at in 0..mixed.size by 4096 {
+    if rng.below(2) == 0 { mixed[at..at + 4096].copy_from(copies[1][at..at + 4096]) }
+  }
+
+  Fs.files["db/pages"] = if mixed[..4096] == copies[1][..4096] { copies[1] } else { copies[2] }
+  right = answers()
+  Fs.files["db/pages"] = mixed
+  for index, answer in answers() { expect answer is none or answer == right[index] }
 }
