@@ -10,7 +10,8 @@ import ./totals { Status, Totals, Update }
 import ./tree { Tree }
 import ./tree_editor { TreeEditor }
 
-// The first page.
+const header_page = 0
+
 pub data Header {
   capacity: Capacity?,
   page_count: Size,
@@ -88,6 +89,16 @@ pub fn change<E>(folder: Path, work: fn(edit Change) fails E) {
     after PageFile.write(_, _, _) returned _ { PageFile.commit returned _ }
   }
 
+  // The header that's left behind names the tree that the work made.
+  claim if succeeds {
+    any TreeEditor.finish(_, _) returned made {
+      (any read_header(_) returned found { found.tree == made })
+        or any PageFile.write<Header>(_, page, header) returned _ {
+          page == 0 and header.tree == made
+        }
+    }
+  }
+
   opened = PageFile.open_to_write(folder)
   before = read_header(opened)
   var draft = Change {
@@ -112,7 +123,7 @@ pub fn change<E>(folder: Path, work: fn(edit Change) fails E) {
     history_version: splits?.version else 0,
   }
 
-  if after != before { pages.write(pages.first.page, after) }
+  if after != before { pages.write(header_page, after) }
   pages.commit()
 }
 
