@@ -17,7 +17,18 @@
 4. After a kill, a power cut or a disk failure, a command's work is all there or not there at all,
    however far its splits cascaded. Once it has reported success, it's all there.
 5. No seedling is counted twice, even if we repeat a command or two of us work at once.
-6. A damaged page is reported, and never counted.
+6. A damaged page is reported, and never counted. That includes one that has gone back to an older
+   version, with a good checksum.
+
+Rules 5 and 6 stop where nothing in the file can tell:
+- Damage is noticed when a page is read. A command that doesn't need that page answers rightly.
+- If the header goes back together with every newer page that a command reads, as when a whole backup
+  is restored, the command sees the campaign as it was then. It never sees a mix of two moments.
+- Versions count changes, and wrap around after 2^32. So a page from another campaign, or from a
+  copy that has been changed separately, passes if its place and version match, and in the tree its
+  box and totals. So does such a journal. The checksums don't stop deliberate forgery.
+- All that was saved before pages had versions is version 0. Until such a page is next written, an
+  older copy of it can pass for it, and only `check` may notice.
 
 ## Other rules
 - A branch considers every cut along a child's edge. If several balanced cuts force equally few

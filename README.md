@@ -45,7 +45,12 @@ entries, or else come closest to that, the engine takes one that forces the fewe
 saves all of its changed pages in `DIR/journal` before it overwrites any, so a kill can't leave half
 a cascade. Never delete that file: the next command that writes finishes its work and removes it.
 
+Each page has a version, the number of the change that last wrote it, and whatever points to the page
+names that too. A campaign from before pages had versions still opens, but once it has been changed,
+the older program reports it as damaged.
+
 To read the code, start at src/campaign.stet, and then src/tree_editor.stet for the cascade.
+`stet doc src/tree_editor.stet --code` prints that without its proofs.
 
 A million seedlings take about 2 s to load, and 150 MB of disk, or 370 MB if they all lie along one
 diagonal line. A wide count then takes about 30 ms. A sheet is held in memory until it's saved, at
@@ -53,25 +58,46 @@ diagonal line. A wide count then takes about 30 ms. A sheet is held in memory un
 
 ## What's proved, and what's only tested
 
+A tree is *sound* if each upper page, on every level, has its children's true boxes and the true
+totals of the seedlings below them (src/soundness.stet). The proofs about a sound tree suppose that
+the pages which a command reads are that tree's. They cover the calls that succeed, and don't rule
+out a panic or a false report of damage.
+
 **Proved**
 - On every upper page that's made, changed or accepted from the disk, the child boxes cover the
   page's box exactly, with no overlap.
-- The chosen cut is balanced, and no balanced candidate forces fewer splits, going by each
-  candidate's figures. Listing the candidates and working out their figures is only tested.
-- A count matches checking every seedling, provided that the root's totals and the pages that it
-  reads are right.
-- Splitting a leaf changes no count, and splitting an upper page loses no child. A planting or a
-  mark changes a leaf's counts in just the areas that hold the seedling.
-- A commit overwrites no page until its journal is saved, and removes the journal only after the
-  pages are synced.
+- An empty tree is sound, and a planting or a mark leaves a sound tree sound, however far its splits
+  cascade. A planting adds one seedling to the areas that hold it, and changes no other count. A
+  mark moves one from its old status to the new, going by the position and status in the register.
+- In a sound tree, a count matches checking every seedling in the leaves.
+- In a sound tree, each candidate cut's figures are true: the entries on each side, and the pages
+  below that it goes through. A full page always has a cut that leaves both halves smaller. The
+  chosen cut does that and is balanced, and no balanced candidate forces fewer splits. Making it
+  forces exactly as many splits, and leaves as many entries in each half, as its figures said.
+- A change hands the commit each page of the tree that it altered, under a header that names the
+  new tree. No command saves a cascade that failed partway.
+- A commit that succeeds has saved the whole change in its journal, written each of its pages in the
+  right place and nothing else, synced them, and only then removed the journal. Apart from `init`,
+  no command writes in any other way.
+- A page's bytes pass their check as they were written, and never pass as two different versions.
 
-**Checked on every read:** a page's checksum, and that a page of the tree has the box and the totals
-that its parent gives it. Only `check` compares the tree with the register.
+**Checked on every read:** a page's checksum, that it's the version that its parent names, and that
+a page of the tree has the box and the totals that its parent gives it. So a page that has gone back
+to an older version is refused, whether it's in the tree, the register or the history. An old header
+is caught by the root that it names, and an old journal by the header. Only `check` reads every
+page, and compares the tree with the register. NOTES.md says what can't be noticed.
 
 **Only tested**
-- That the totals stay right on every level through cascades, that the register finds each tag, and
-  that arguments and sheets are read rightly. These are compared with plain lists, and with awk on a
-  million seedlings.
+- That a saved tree reads back as it was, which is what carries the proofs from one command to the
+  next, and that each link names the right version.
+- That the register finds each tag, and so that no seedling is planted twice. It's only proved that
+  a tag which it finds isn't planted again.
+- That arguments and sheets are read rightly, and that counts and the history are printed rightly.
+  These are compared with plain lists, and with awk on a million seedlings.
+- That on an upper page, no plane outside the candidates would have been a better cut.
+- That a full page fits in 4 KB.
 - That a command is all or nothing. It's tried with a simulated kill, power cut and disk failure at
   each file operation, and with real kills.
 - That commands which run at once act as if they took turns.
+- That damage is noticed. Each page in turn has a bit flipped, and is put back to an older version,
+  whole or in half. Random sets of pages are put back together too.
