@@ -22,8 +22,8 @@
 
 Rules 5 and 6 stop where nothing in the file can tell:
 - Damage is noticed when a page is read. A command that doesn't need that page answers rightly.
-- If the header goes back together with every newer page that a command reads, as when a whole backup
-  is restored, the command sees the campaign as it was then. It never sees a mix of two moments.
+- If the header goes back together with every newer page that a command reads, as when a backup is
+  restored, the command sees the campaign as it was then, and not a mix of two moments.
 - Versions count changes, and wrap around after 2^32. So a page from another campaign, or from a
   copy that has been changed separately, passes if its place and version match, and in the tree its
   box and totals. So does such a journal. The checksums don't stop deliberate forgery.

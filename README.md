@@ -45,9 +45,9 @@ entries, or else come closest to that, the engine takes one that forces the fewe
 saves all of its changed pages in `DIR/journal` before it overwrites any, so a kill can't leave half
 a cascade. Never delete that file: the next command that writes finishes its work and removes it.
 
-Each page has a version, the number of the change that last wrote it, and whatever points to the page
-names that too. A campaign from before pages had versions still opens, but once it has been changed,
-the older program reports it as damaged.
+Each page has a version, the number of the change that last wrote it, and whatever points to the
+page names that too. A campaign from before pages had versions still opens, but once it has been
+changed, the older program reports it as damaged.
 
 To read the code, start at src/campaign.stet, and then src/tree_editor.stet for the cascade.
 `stet doc src/tree_editor.stet --code` prints that without its proofs.

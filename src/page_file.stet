@@ -90,9 +90,15 @@ fn read_version(file: io.File) -> Version {
   first.version
 }
 
-fn Journal.image(self) -> List<u8> { with_checksum(0, bytes.encode(self)) }
+fn Journal.image(self) -> List<u8> {
+  claim verified(0, result) == bytes.encode(self)
+
+  with_checksum(0, bytes.encode(self))
+}
 
 fn Journal.page_image(self, page: Size) -> List<u8> {
+  claim from_image(Address { page, version: @version }, result) == @bodies[page]
+
   to_image(Address { page, version: @version }, @bodies[page])
 }
 

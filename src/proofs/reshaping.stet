@@ -59,15 +59,6 @@ proof fn ignores_pages_above(before: View, after: View, a: Size, b: Size, page: 
   depends_only_on_its_box(before, after, page, level)
 }
 
-pub proof fn child_is_sound(view: View, page: Size, level: Size, parent: Branch, at: Int) {
-  require view.is_sound(page, level)
-    and view.nodes.get(page) is some(:branch(its, _))
-    and its == parent
-  require 0 <= at < parent.children.size
-  claim view.is_sound(parent.children[at].page, level - 1)
-  claim view.nodes.get(page) == Node.branch(parent, level)
-}
-
 // `middle` is after work below the child `at` of this page, and `after` is once the page has been
 // rewritten too.
 pub spec fn worked_below(
@@ -102,7 +93,9 @@ proof fn leaves_sibling(
   claim is_untouched(before, after, parent.children[other].page, level - 1)
   claim is_sound_link(after.nodes, parent.children[other], level - 1)
 
-  (child, sibling) = (parent.children[at], parent.children[other])
+  sibling = parent.children[other]
+
+  // No page is within both boxes, so none that the sibling depends on has changed.
   branch.children_are_apart(parent, at, other)
   depends_only_on_its_box(before, after, sibling.page, level - 1)
 }
