@@ -1,3 +1,4 @@
+import io
 import random
 import system { FakeDisk }
 import ./audit
@@ -196,4 +197,23 @@ test "whichever pages go back together, the answers are all from one moment" {
   right = answers()
   Fs.files["db/pages"] = mixed
   for index, answer in answers() { expect answer is none or answer == right[index] }
+}
+
+// Plants and marks a road, but fails after the journal is saved. Returns that journal.
+fn interrupt_change(seedlings: Int, round: Int) -> List<u8> {
+  Disk.syncs_before_failure = 2
+  expect change("db", (edit draft) => {
+    for tag in 0..seedlings { _ = draft.plant(tag, point(tag, tag, tag)) }
+    mark_alternately(edit draft, seedlings, round)
+  }) fails io.Error { .. }
+
+  Disk.syncs_before_failure = none
+  Fs.files["db/journal"]
+}
+
+test "the journal mends a header that a power cut left blank" {
+  _ = grow_a_road()
+  _ = interrupt_change(111, round: 3)
+  Fs.files["db/pages"][..4096].fill(0)
+  expect Snapshot.open("db").count(everywhere).planted() == 111
 }
