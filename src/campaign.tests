@@ -217,3 +217,38 @@ test "the journal mends a header that a power cut left blank" {
   Fs.files["db/pages"][..4096].fill(0)
   expect Snapshot.open("db").count(everywhere).planted() == 111
 }
+
+// What became of a page's write.
+type Fate = written | lost | torn | blank | garbled
+
+// `earlier` is the file from before that write.
+fn Fate.befall(self, page: Int, earlier: [u8]) {
+  at = 4096 * page
+  zeros = List.filled(4096, u8(0))
+  was = earlier.slice(at, at + 4096) else zeros
+  edit image = Fs.files["db/pages"][at..at + 4096]
+  match self {
+    :written => {}
+    :lost => image.copy_from(was)
+    :torn => image[..2048].copy_from(was[..2048])
+    :blank => image.fill(0)
+    :garbled => image[6] ^= 1
+  }
+}
+
+test "whatever a power cut leaves of a change's pages, its journal mends them" (seed: u64) {
+  earlier = grow_a_road()[2]
+  _ = interrupt_change(130, round: 3)
+  whole = copy Fs.files["db/pages"]
+  var rng = random.new(seed)
+  each(Fate.all).befall(0, earlier)
+  for at in 4096..whole.size by 4096 {
+    if earlier.slice(at, at + 4096) == whole[at..at + 4096] { continue }
+    Fate.all[rng.below(Fate.all.size)].befall(at / 4096, earlier)
+  }
+
+  Fs.files["db/pages"].truncate(earlier.size + rng.below(whole.size - earlier.size + 1))
+  expect audit.check(Snapshot.open("db")).seedlings == 130
+  _ = PageFile.open_to_write("db")
+  expect Fs.files["db/pages"] == whole and not Fs.files.has("db/journal")
+}

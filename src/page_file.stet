@@ -77,6 +77,12 @@ pub proof fn has_one_version(image: [u8], a: Address, b: Address) {
   claim from_image(a, image) is none or from_image(b, image) is none
 }
 
+// The zeros that a failed write may leave never pass for a page, in any place or version.
+pub proof fn blank_is_refused(image: [u8], address: Address) {
+  require every byte in image { byte == 0 }
+  claim from_image(address, image) is none
+}
+
 // The start of the change that comes after `latest`.
 fn no_changes(count: Size, latest: Version) -> Journal {
   Journal { old_count: count, new_count: count, bodies: Map(), version: latest +% 1 }
