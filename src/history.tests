@@ -10,7 +10,7 @@ fn largest_entry(tag: Tag) -> Entry {
 }
 
 test "entries of the largest size read back in order, across pages" {
-  page_file.create("db", [[]])
+  page_file.create("db", [[0]])
   var pages = PageFile.open_to_write("db"), latest: Address? = none, added = List<Entry>()
   for count in [0, 1, max_entries - 1, 0, 1, 3 * max_entries] {
     entries = List.filled_by(count, at => largest_entry(Int.max_value() - added.size - at))

@@ -56,7 +56,7 @@ fn verified(seed: u32, checked: [u8]) -> [u8]? {
 fn Address.seed(self) -> u32 { u32.wrap(@page) ^ (@version *% 0x9e37_79b1) }
 
 fn to_image(address: Address, body: [u8]) -> List<u8> {
-  require body.size <= max_body_size
+  require 0 < body.size <= max_body_size
   claim result.size == page_size and from_image(address, result) == body
 
   var image = concat([u16(body.size).le_bytes(), with_checksum(address.seed(), body)])
@@ -68,6 +68,9 @@ fn to_image(address: Address, body: [u8]) -> List<u8> {
 fn from_image(address: Address, image: [u8]) -> [u8]? {
   if image.le32(version_at) != address.version { return none }
   size = Int(try image.le16(0))
+
+  // An empty body's checksum is just its seed, so a blank page would pass where that's 0.
+  if size == 0 { return none }
   verified(address.seed(), try image.slice(2, 6 + size))
 }
 
