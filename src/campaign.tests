@@ -252,3 +252,19 @@ test "whatever a power cut leaves of a change's pages, its journal mends them" (
   _ = PageFile.open_to_write("db")
   expect Fs.files["db/pages"] == whole and not Fs.files.has("db/journal")
 }
+
+test "an old journal can't undo later plantings when the header is damaged" {
+  create("db", 8)
+  journal = interrupt_change(30, round: 0)
+  take_step(:plant(30, 1, 2, 3))
+  Fs.files["db/journal"] = journal
+  Fs.files["db/pages"][6] ^= 1
+  expect take_step(:mark(1, :died)) fails Damaged.journal
+}
+
+test "a journal doesn't hide that the file has been cut short" {
+  _ = grow_a_road()
+  _ = interrupt_change(111, round: 2)
+  Fs.files["db/pages"].truncate(8192)
+  expect take_step(:mark(110, :survived)) fails Damaged.length
+}
