@@ -120,16 +120,19 @@ fn mark_alternately(edit draft: Change, seedlings: Int, round: Int) {
   }
 }
 
+fn plant_and_mark_road(seedlings: Int, round: Int) {
+  change("db", (edit draft) => {
+    for tag in 0..seedlings { _ = draft.plant(tag, point(tag, tag, tag)) }
+    mark_alternately(edit draft, seedlings, round)
+  })
+}
+
 // Returns the file as it was after each of three changes.
 fn grow_a_road() -> List<List<u8>> {
   create("db", 8)
   var copies = List<List<u8>>()
   for round, seedlings in [30, 110, 110] {
-    change("db", (edit draft) => {
-      for tag in 0..seedlings { _ = draft.plant(tag, point(tag, tag, tag)) }
-      mark_alternately(edit draft, seedlings, round)
-    })
-
+    plant_and_mark_road(seedlings, round)
     copies.push(Fs.files["db/pages"])
   }
 
@@ -202,10 +205,7 @@ test "whichever pages go back together, the answers are all from one moment" {
 // Plants and marks a road, but fails after the journal is saved. Returns that journal.
 fn interrupt_change(seedlings: Int, round: Int) -> List<u8> {
   Disk.syncs_before_failure = 2
-  expect change("db", (edit draft) => {
-    for tag in 0..seedlings { _ = draft.plant(tag, point(tag, tag, tag)) }
-    mark_alternately(edit draft, seedlings, round)
-  }) fails io.Error { .. }
+  expect plant_and_mark_road(seedlings, round) fails io.Error { .. }
 
   Disk.syncs_before_failure = none
   Fs.files["db/journal"]
@@ -267,4 +267,35 @@ test "a journal doesn't hide that the file has been cut short" {
   _ = interrupt_change(111, round: 2)
   Fs.files["db/pages"].truncate(8192)
   expect take_step(:mark(110, :survived)) fails Damaged.length
+}
+
+test "whatever else is damaged, an old journal destroys no page of a later change" (seed: u64) {
+  create("db", 8)
+  var rng = random.new(seed)
+  plant_and_mark_road(1 + rng.below(40), round: 0)
+  journal = interrupt_change(40, round: 1)
+  _ = PageFile.open_to_write("db")
+  earlier = copy Fs.files["db/pages"]
+
+  // Marks leave the file's length as it was, and plantings add to it.
+  added = each(0, 20)
+  take_step(:mark(rng.below(40), :unchecked))
+  for tag in 40..40 + added { take_step(:plant(tag, tag % 6, tag % 5, 0)) }
+  latest = copy Fs.files["db/pages"]
+
+  each(Fate.all).befall(0, earlier)
+  for _ in 0..rng.below(30) {
+    Fate.all[rng.below(Fate.all.size)].befall(rng.below(latest.size / 4096), earlier)
+  }
+
+  damaged = copy Fs.files["db/pages"]
+  Fs.files["db/journal"] = journal
+  _ = PageFile.open_to_write("db") catch Damaged.journal {}
+  for at in 0..latest.size by 4096 {
+    page = latest[at..at + 4096]
+    if earlier.slice(at, at + 4096) != page and damaged[at..at + 4096] == page {
+      is_kept = Fs.files["db/pages"].slice(at, at + 4096) == page
+      expect is_kept
+    }
+  }
 }

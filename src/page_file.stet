@@ -156,6 +156,13 @@ pub fn PageFile.open_to_write(folder: Path) -> PageFile {
 }
 
 fn PageFile.open(folder: Path, to_write: Bool) -> PageFile {
+  // So a commit neither leaves the file shorter than it was, nor fills in for pages that are lost.
+  claim if succeeds {
+    any io.File.size(_) returned size {
+      result.pending.old_count <= size / page_size <= result.pending.new_count
+    }
+  }
+
   path: Path = "{folder}/pages"
   lock = io.lock("{folder}/", shared: not to_write) catch io.Error { reason: :missing, .. } {
     fail io.error(path, :missing)
