@@ -91,13 +91,15 @@ fn no_changes(count: Size, latest: Version) -> Journal {
   Journal { old_count: count, new_count: count, bodies: Map(), version: latest +% 1 }
 }
 
-// The version of page 0, as the file has it.
-fn read_version(file: io.File) -> Version {
-  image = file.read_exact(0, page_size) else fail Damaged.length
-  first = Address { page: 0, version: image.le32(version_at) else fail Damaged.length }
-  if from_image(first, image) is none { fail Damaged.page(0) }
-  first.version
+// The version that the file has of this page, unless it's damaged or missing.
+fn read_version(file: io.File, page: Size) -> Version? {
+  image = try file.read_exact(page * page_size, page_size)
+  address = Address { page, version: try image.le32(version_at) }
+  if from_image(address, image) is none { none } else { address.version }
 }
+
+// Versions wrap around, so half of the others count as later.
+fn is_later(version: Version, than: Version) -> Bool { 0 < (version -% than) < (1 << 31) }
 
 fn Journal.image(self) -> List<u8> {
   claim verified(0, result) == bytes.encode(self)
@@ -122,8 +124,16 @@ fn read_journal(folder: Path) -> Journal? {
 // An old journal would undo later changes, and one that's too new would skip some.
 fn Journal.belongs_to(self, file: io.File) -> Bool {
   // A power cut may have torn page 0 as this journal was being copied.
-  saved = read_version(file) catch Damaged.page(_) { return true }
-  @version == saved or @version == saved +% 1
+  if read_version(file, 0) is some(saved) and @version != saved and @version != saved +% 1 {
+    return false
+  }
+
+  // Page 0 may also be as old as the journal, so look for later work in all that it would replace.
+  for page, _ in @bodies {
+    if read_version(file, page) is some(saved) and is_later(saved, than: @version) { return false }
+  }
+
+  true
 }
 
 // Makes a file that has these pages. It fails if the folder has one with other pages.
@@ -169,10 +179,17 @@ fn PageFile.open(folder: Path, to_write: Bool) -> PageFile {
   }
 
   file = if to_write { io.open_to_write(path, create: false) } else { io.open(path) }
+  count = file.size() / page_size
+  if count == 0 { fail Damaged.length }
   journal = read_journal(folder)
-  if journal is some(found) and not found.belongs_to(file) { fail Damaged.journal }
-  first = Address { page: 0, version: journal?.version else read_version(file) }
-  pending = journal else no_changes(file.size() / page_size, first.version)
+  if journal is some(found) {
+    if count > found.new_count or not found.belongs_to(file) { fail Damaged.journal }
+    if count < found.old_count { fail Damaged.length }
+  }
+
+  latest = (journal?.version else read_version(file, 0)) else fail Damaged.page(0)
+  first = Address { page: 0, version: latest }
+  pending = journal else no_changes(count, latest)
   PageFile { folder, file, first, pending, _lock: lock }
 }
 

@@ -65,7 +65,8 @@ test "a damaged journal is neither replayed nor ignored" {
 // The journal of a change that sets page 0 to 99.
 fn journal_of(version: Version) -> List<u8> {
   bodies = Map<Size, List<u8>>.of_pairs([(0, bytes.encode(99))])
-  Journal { old_count: 3, new_count: 3, bodies, version }.image()
+  count = Fs.files["db/pages"].size / page_size
+  Journal { old_count: count, new_count: count, bodies, version }.image()
 }
 
 test "a journal is replayed only if it's of the file's latest change or the next" {
