@@ -104,6 +104,18 @@ test "a sheet with a mistake is refused whole" with scenarios {
   })
 }
 
+// A spreadsheet may save its CSV in Windows-1252, where 0xe9 is an e with an accent.
+test "a byte that isn't UTF-8 matters only in a column that's used" with scenarios {
+  odd: [u8; 1] = [each(0xe9, 0xc3, 0xf0, 0x92)]
+  with_three_seedlings(() => {
+    scenarios.write_file("used", concat(["tag,status\n2", odd, ",died\n"]))
+    expect run_command("db survey used") == failure(1, "tag: must be a whole number, on line 2")
+
+    scenarios.write_file("spare", concat(["team,tag,status\nRen", odd, ",2,died\n"]))
+    expect output_of("survey spare") == "1 recorded, 0 already known\n"
+  })
+}
+
 // Seedlings along a road that runs northeast, one for each day. No even cut misses every box.
 fn road_sheet(first: Int, last: Int) -> Text {
   var sheet = "tag,latitude,longitude,day,status\n"
