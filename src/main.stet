@@ -102,7 +102,8 @@ fn Query.area(self) -> Bounds {
 }
 
 fn record_sheet(folder: Path, kind: sheets.Kind, file: Path) {
-  sheet = io.read_text(file)
+  // The columns that are used are ASCII, so the others' encoding doesn't matter.
+  sheet = io.read(file).utf8_lossy()
   var summary = sheets.Summary {}
   campaign.change(folder, (edit draft) => summary = sheets.record(edit draft, kind, sheet))
   Console.print("{summary.recorded} recorded, {summary.repeated} already known")
