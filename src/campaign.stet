@@ -99,6 +99,18 @@ pub fn change<E>(folder: Path, work: fn(edit Change) fails E) {
     }
   }
 
+  // It names the new register and the history's new end too.
+  claim if succeeds {
+    any Register.finish(_, _) returned root {
+      any history.append(_, _, _) returned end {
+        (any read_header(_) returned found { found.register() == root and found.history() == end })
+          or any PageFile.write<Header>(_, page, header) returned _ {
+            page == 0 and header.register() == root and header.history() == end
+          }
+      }
+    }
+  }
+
   opened = PageFile.open_to_write(folder)
   before = read_header(opened)
   var draft = Change {
@@ -147,6 +159,15 @@ pub fn Change.plant(edit self, tag: Tag, point: Point) -> Bool {
 
   claim if succeeds and not result { identical(@tree, old @tree) }
 
+  // No planting is dropped: the register had it already, or is given it now.
+  claim if succeeds and not result {
+    any Register.find(_, _, asked) returned found { asked == tag and found?.point == point }
+  }
+
+  claim if succeeds and result {
+    Register.put(seedling: Seedling { tag, point, status: :unchecked }) returned _
+  }
+
   if @register.find(@pages, tag) is some(known) {
     if known.point != point { fail Refusal.tag_taken(known) }
     return false
@@ -168,6 +189,19 @@ pub fn Change.mark(edit self, tag: Tag, status: Status) -> Bool {
   }
 
   claim if succeeds and not result { identical(@tree, old @tree) }
+
+  // No mark is dropped: the register had it already, or is given it now.
+  claim if succeeds {
+    any Register.find(_, _, asked) returned found {
+      asked == tag
+        and found is some(known)
+        and if result {
+          Register.put(seedling: Seedling { ..known, status }) returned _
+        } else {
+          known.status == status
+        }
+    }
+  }
 
   known = @register.find(@pages, tag) else fail Refusal.unknown_tag(tag)
   if known.status == status { return false }

@@ -124,7 +124,22 @@ fn Node.split_off(edit self, at: Int) -> (Tag, Node) {
 
 // Writes the changed pages, and returns the root's address.
 pub fn Register.finish(take self, edit pages: PageFile) -> Address {
-  for page in @nodes.changed_pages() { pages.write(page, @nodes.get(page)) }
+  claim result == old @root
+  claim every page: Size {
+    if (old @nodes).is_changed(page) {
+      (old @nodes).peek(page) is some(contents) and pages.will_save(page, contents)
+    }
+  }
+
+  numbers = @nodes.changed_pages()
+  for at, page in numbers {
+    invariant every done in numbers[..at] {
+      @nodes.peek(done) is some(contents) and pages.will_save(done, contents)
+    }
+
+    pages.write(page, @nodes.get(page))
+  }
+
   @root
 }
 
