@@ -34,7 +34,8 @@ period. It's written in Stet.
 
 Degrees have up to seven decimal places, and days are Gregorian. Every command is safe to repeat.
 The exit code is 1 for a refused tag or sheet, 2 for a wrong argument, 3 for a failed file operation
-and 4 for damaged data. After a 3, the change may or may not have been saved, so run it again.
+and 4 for damaged data. After a 3, the change may or may not have been saved, so run it again. If
+the output can't be written, the code is 101, or 141 for a closed pipe, and any change stays saved.
 
 ## How it works
 
@@ -69,23 +70,27 @@ out a panic or a false report of damage.
 - An empty tree is sound, and a planting or a mark leaves a sound tree sound, however far its splits
   cascade. A planting adds one seedling to the areas that hold it, and changes no other count. A
   mark moves one from its old status to the new, going by the position and status in the register.
+- A planting or a mark is skipped only if the register says that it has it already. Otherwise it's
+  given to both the tree and the register.
 - In a sound tree, a count matches checking every seedling in the leaves.
 - In a sound tree, each candidate cut's figures are true: the entries on each side, and the pages
   below that it goes through. A full page always has a cut that leaves both halves smaller. The
   chosen cut does that and is balanced, and no balanced candidate forces fewer splits. Making it
   forces exactly as many splits, and leaves as many entries in each half, as its figures said.
-- A change hands the commit each page of the tree that it altered, under a header that names the
-  new tree. No command saves a cascade that failed partway.
+- A change hands the commit each page of the tree and the register that it altered, under a header
+  that names the new tree, register and history. No command saves a cascade that failed partway.
 - A commit that succeeds has saved the whole change in its journal, written each of its pages in the
   right place and nothing else, synced them, and only then removed the journal. Apart from `init`,
   no command writes in any other way.
 - A page's bytes pass their check as they were written, and never pass as two different versions.
+  A blank page never passes.
 
 **Checked on every read:** a page's checksum, that it's the version that its parent names, and that
 a page of the tree has the box and the totals that its parent gives it. So a page that has gone back
 to an older version is refused, whether it's in the tree, the register or the history. An old header
-is caught by the root that it names, and an old journal by the header. Only `check` reads every
-page, and compares the tree with the register. NOTES.md says what can't be noticed.
+is caught by the root that it names. A journal has to fit the header and the file's length, and may
+replace no page of a later change. Only `check` reads every page, and compares the tree with the
+register. NOTES.md says what can't be noticed.
 
 **Only tested**
 - That a saved tree reads back as it was, which is what carries the proofs from one command to the
@@ -95,9 +100,12 @@ page, and compares the tree with the register. NOTES.md says what can't be notic
 - That arguments and sheets are read rightly, and that counts and the history are printed rightly.
   These are compared with plain lists, and with awk on a million seedlings.
 - That on an upper page, no plane outside the candidates would have been a better cut.
+- That every page that overflows is split, and every split is in the history.
 - That a full page fits in 4 KB.
 - That a command is all or nothing. It's tried with a simulated kill, power cut and disk failure at
-  each file operation, and with real kills.
+  each file operation, and with real kills. The journal also has to mend any mix of lost, torn,
+  blank and garbled pages.
 - That commands which run at once act as if they took turns.
 - That damage is noticed. Each page in turn has a bit flipped, and is put back to an older version,
-  whole or in half. Random sets of pages are put back together too.
+  whole or in half. Random sets of pages are put back together too, and an old journal is tried
+  amid other damage.
