@@ -92,3 +92,12 @@ test "versions wrap around" {
   pages = PageFile.open_to_write("db")
   expect pages.read<Int>(pages.first) == 99
 }
+
+test "the journal mends pages that a power cut left unreadable" {
+  create_two()
+  io.save("db/journal", journal_of(1))
+  journal = read_journal("db") else panic("it has just been saved")
+  file = io.open("db/pages")
+  for _ in 0..each(1, 2) { Disk.read_at.answer_next(:failed(:other)) }
+  expect journal.belongs_to(file)
+}
