@@ -123,6 +123,9 @@ fn read_journal(folder: Path) -> Journal? {
 
 // An old journal would undo later changes, and one that's too new would skip some.
 fn Journal.belongs_to(self, file: io.File) -> Bool {
+  // A page that the disk can't read never stands in the way of the journal that would mend it.
+  claim not fails io.Error { reason: :other, .. }
+
   // A power cut may have torn page 0 as this journal was being copied.
   if read_version(file, 0) is some(saved) and @version != saved and @version != saved +% 1 {
     return false
