@@ -53,5 +53,6 @@ Rules 5 and 6 stop where nothing in the file can tell:
 - `init` succeeds again on an empty campaign of the same capacity, and refuses any other campaign.
 - Commands that only read run side by side. One that writes waits for all others, however long. That
   includes a `boxes` whose output nobody is reading.
-- A journal is refused if it would replace a page whose version is later by less than 2^31.
+- A journal is refused if it would replace a page whose version is later by less than 2^31. It does
+  replace a page that's damaged, or that the disk can't read.
 - Pages are never merged or freed, so a forced split may leave an empty leaf for good.

@@ -121,19 +121,26 @@ fn read_journal(folder: Path) -> Journal? {
   bytes.try_decode<Journal>(body) else fail Damaged.journal
 }
 
+// A power cut may leave a page that the disk can't read until it's written again.
+fn readable_version(file: io.File, page: Size) -> Version? {
+  read_version(file, page) catch io.Error { reason: :other, .. } { none }
+}
+
 // An old journal would undo later changes, and one that's too new would skip some.
 fn Journal.belongs_to(self, file: io.File) -> Bool {
   // A page that the disk can't read never stands in the way of the journal that would mend it.
-  claim not fails io.Error { reason: :other, .. }
+  claim never fails io.Error { reason: :other, .. }
 
   // A power cut may have torn page 0 as this journal was being copied.
-  if read_version(file, 0) is some(saved) and @version != saved and @version != saved +% 1 {
+  if readable_version(file, 0) is some(saved) and @version != saved and @version != saved +% 1 {
     return false
   }
 
   // Page 0 may also be as old as the journal, so look for later work in all that it would replace.
   for page, _ in @bodies {
-    if read_version(file, page) is some(saved) and is_later(saved, than: @version) { return false }
+    if readable_version(file, page) is some(saved) and is_later(saved, than: @version) {
+      return false
+    }
   }
 
   true
