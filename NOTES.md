@@ -1,21 +1,11 @@
 # Notes
 
 ## Open questions
-- **Is an "area" a rectangle?** It's taken to be a range of latitude by a range of longitude. The
-  outline of a district can't be given.
-- **How is a seedling named?** By a tag, a whole number that the coordinators choose. Position and
-  day won't do, since one GPS reading often serves many seedlings.
-- **What is "sufficiently balanced"?** Neither half keeps more than two thirds of the page's
-  entries, and a box that's cut counts in both. If no cut manages that, only the closest qualify.
-- **Can a wrong position or day be corrected?** Not today. The spec has no moving or removing.
-- **Will copies of a campaign be changed separately, and their files then mixed,** as by a sync that
-  stops halfway? It's assumed not. Such a mix can give a wrong count, or let a tag be planted twice,
-  with no error until `check`. A random id for each change would catch it, but needs a new format.
-- **Are campaigns from before pages had versions still in use?** A lost write can do the same harm
-  there. They're read as they are. The alternative is to rewrite each one whole at its next change.
-- **Is balance worth empty pages?** Seedlings along one diagonal line leave only costly balanced
-  cuts, so the file grows faster than their number. 200,000 that close in from both ends take 170 MB
-  where scattered ones take 24 MB, and 8 GB at a capacity of 8. Lopsided cuts would force fewer.
+- **May the commands that write keep an index for `list --area`?** The tree has no tags, so nothing
+  that was saved could name a site's seedlings without reading the whole register. It's assumed that
+  they may. The index takes some disk and some of a load's time, and later pages get other numbers
+  in `boxes` and `cascades`. `list` only reads, so on a campaign that was saved without an index it
+  reads the whole register, until any `plant`, `mark`, `load` or `survey` has run, even a repeat.
 
 ## Rules that must always hold
 1. Child boxes cover their parent exactly, with no overlap.
@@ -27,6 +17,13 @@
 5. No seedling is counted twice, even if we repeat a command or two of us work at once.
 6. A damaged page is reported, and never counted. That includes one that has gone back to an older
    version, with a good checksum.
+7. Each row of a report is what we'd get by checking every seedling against the outlines.
+8. Each seedling of the period belongs to exactly one row above `(total)`: the first area that holds
+   it, or else `(elsewhere)`. Those rows add up to `(total)`, which agrees with `count`.
+9. `list` names exactly the seedlings that `report` counts for the same area, status and period,
+   each once.
+10. `report` and `list` only read. If they meet a refusal or a damaged page, they print nothing on
+    standard output.
 
 Rules 5 and 6 stop where nothing in the file can tell:
 - Damage is noticed when a page is read. A command that doesn't need that page answers rightly.
@@ -36,9 +33,10 @@ Rules 5 and 6 stop where nothing in the file can tell:
   restored, the command sees the campaign as it was then, and not a mix of two moments.
 - Versions count changes, and wrap around after 2^32. So a page from another campaign, or from a
   copy that has been changed separately, passes if its place and version match, and in the tree its
-  box and totals. So does such a journal. The checksums don't stop deliberate forgery.
+  box and totals. So does such a journal. The owner never mixes such copies. The checksums don't
+  stop deliberate forgery.
 - All that was saved before pages had versions is version 0. Until such a page is next written, an
-  older copy of it can pass for it, and only `check` may notice.
+  older copy of it can pass for it, and only `check` may notice. No such campaign is in use.
 
 ## Other rules
 - A branch considers every cut along a child's edge. If several balanced cuts force equally few
@@ -47,6 +45,11 @@ Rules 5 and 6 stop where nothing in the file can tell:
 - A seedling that lies on a cut goes to the north, the east or the later side.
 - Any position on the globe and any day, even a future one, is accepted. An area can't cross the
   180th meridian, and a range that runs backward is refused.
+- A seedling's position and day can't be corrected, and it can't be removed.
+- A ring's label is compared byte for byte, needn't be UTF-8, and may be empty.
+- A ring whose corners are all in one line is accepted, and holds just its edges.
+- A sheet of outlines is refused for its first bad row, or else for its first ring that's too short.
+- In a name, a line break is a CR or an LF. Spaces count, so a name of only spaces isn't empty.
 - If a survey names a seedling twice, its last row wins. Each row that changes its status counts as
   recorded, even when the survey is repeated.
 - A sheet's spare columns needn't be UTF-8, but no two columns may have the same name.
