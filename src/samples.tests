@@ -1,4 +1,6 @@
 // Values that several modules' tests share.
+import ./edge { Corner }
+import ./outline { Ring }
 import ./space { Bounds, Point }
 
 pub fn point(latitude: Int, longitude: Int, day: Int) -> Point {
@@ -7,4 +9,12 @@ pub fn point(latitude: Int, longitude: Int, day: Int) -> Point {
 
 pub fn cube(low: Int, high: Int) -> Bounds {
   Bounds { low: point(low, low, low), high: point(high, high, high) }
+}
+
+pub fn ring(corners: [(Int, Int)]) -> Ring {
+  corners.map(((latitude, longitude)) => Corner { latitude, longitude })
+}
+
+pub fn square(low: Int, high: Int) -> Ring {
+  ring([(low, low), (low, high), (high, high), (high, low)])
 }

@@ -1,0 +1,32 @@
+// One straight edge of an outline. All of the arithmetic is in whole numbers, so it's exact.
+import ./space { Latitude, Longitude, Point }
+
+pub data Corner { latitude: Latitude, longitude: Longitude }
+pub data Edge { south: Corner, north: Corner } where south.latitude <= north.latitude
+
+pub fn Edge.between(a: Corner, b: Corner) -> Edge {
+  if a.latitude <= b.latitude { Edge { south: a, north: b } } else { Edge { south: b, north: a } }
+}
+
+fn Edge.west(self) -> Longitude { min(@south.longitude, @north.longitude) }
+
+fn Edge.east(self) -> Longitude { max(@south.longitude, @north.longitude) }
+
+// Positive to the west of the edge's line, zero on it, and negative to the east. It's twice the
+// area of a triangle on the map, so it fits in an Int.
+fn Edge.side(self, latitude: Latitude, longitude: Longitude) -> Int {
+  (@north.longitude - @south.longitude) * (latitude - @south.latitude)
+    - (@north.latitude - @south.latitude) * (longitude - @south.longitude)
+}
+
+pub fn Edge.has(self, point: Point) -> Bool {
+  @south.latitude <= point.latitude <= @north.latitude
+    and @west() <= point.longitude <= @east()
+    and @side(point.latitude, point.longitude) == 0
+}
+
+// Whether a ray due east from the point crosses the edge. The ray counts as passing just north of
+// any corner in its way.
+pub fn Edge.is_crossed_from(self, point: Point) -> Bool {
+  @south.latitude <= point.latitude < @north.latitude and @side(point.latitude, point.longitude) > 0
+}
