@@ -1,5 +1,5 @@
 // One straight edge of an outline. All of the arithmetic is in whole numbers, so it's exact.
-import ./space { Latitude, Longitude, Point }
+import ./space { Bounds, Latitude, Longitude, Point }
 
 pub data Corner { latitude: Latitude, longitude: Longitude }
 pub data Edge { south: Corner, north: Corner } where south.latitude <= north.latitude
@@ -29,4 +29,24 @@ pub fn Edge.has(self, point: Point) -> Bool {
 // any corner in its way.
 pub fn Edge.is_crossed_from(self, point: Point) -> Bool {
   @south.latitude <= point.latitude < @north.latitude and @side(point.latitude, point.longitude) > 0
+}
+
+// How an edge lies to the points of a box.
+pub type Bearing =
+  | clear  // None is on it, and no ray crosses it.
+  | ahead  // None is on it, and each ray that's level with it crosses it.
+  | near
+
+pub fn Edge.bearing(self, box: Bounds) -> Bearing {
+  Bounds { low, high } = box
+  if @north.latitude < low.latitude or @south.latitude > high.latitude { return :clear }
+  if @east() < low.longitude { return :clear }
+  if @west() > high.longitude { return :ahead }
+  if @side(low.latitude, low.longitude) < 0 and @side(high.latitude, low.longitude) < 0 {
+    :clear
+  } else if @side(low.latitude, high.longitude) > 0 and @side(high.latitude, high.longitude) > 0 {
+    :ahead
+  } else {
+    :near
+  }
 }
