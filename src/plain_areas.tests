@@ -1,5 +1,6 @@
 // A slow model of what an area holds, which shares no geometry with the program.
 import random
+import ./atlas { Area }
 import ./edge { Corner }
 import ./outline { Ring }
 import ./space { Point }
@@ -49,4 +50,12 @@ pub fn random_rings(edit rng: random.Rng, width: Int) -> List<Ring> {
   }
 
   rings
+}
+
+pub fn random_areas(edit rng: random.Rng, width: Int) -> List<Area> {
+  List.filled_by(rng.below(6), at => Area { name: "{at}", rings: random_rings(edit rng, width) })
+}
+
+pub fn row_of(areas: [Area], point: Point) -> Size {
+  areas.find_where(area => holds(area.rings, point)) else areas.size
 }
