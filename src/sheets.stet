@@ -17,14 +17,16 @@ pub data Summary { recorded: Size = 0, repeated: Size = 0 }
 pub data RefusedRow { line: Size, refusal: Refusal }
 pub data MissingColumn { name: Text }
 
-pub fn record(edit draft: Change, kind: Kind, sheet: Str) -> Summary {
-  var rows = csv.named_reader(sheet, ','), summary = Summary {}
-
-  // Otherwise a single row with no header would pass for an empty sheet.
-  for name in kind.columns() {
+// Otherwise a single row with no header would pass for an empty sheet.
+pub fn check_columns(rows: csv.Reader, names: [Text]) {
+  for name in names {
     if not rows.names.has(name) { fail MissingColumn { name } }
   }
+}
 
+pub fn record(edit draft: Change, kind: Kind, sheet: Str) -> Summary {
+  var rows = csv.named_reader(sheet, ','), summary = Summary {}
+  check_columns(rows, kind.columns())
   while rows.next() {
     is_new = record_row(edit draft, kind, rows) catch Refusal(refusal) {
       fail RefusedRow { line: rows.line, refusal }

@@ -1,0 +1,72 @@
+// Reads a sheet of outlines, which has a row for each corner.
+import csv
+import ./atlas { Area }
+import ./edge { Corner }
+import ./notation { Latitude, Longitude }
+import ./outline { Ring }
+import ./sheets
+
+data Position is csv.Csv { latitude: Latitude, longitude: Longitude }
+
+pub table Flaw  | message: Str {
+  empty_name    | "the area has no name"
+  garbled_name  | "the area's name isn't UTF-8"
+  reserved_name | "an area can't be named (elsewhere) or (total)"
+  short_ring    | "the ring has fewer than three different corners"
+}
+
+pub data BadOutline { line: Size, flaw: Flaw }
+
+data Draft { area: Text, first_line: Size, corners: Ring = [] }
+
+// The areas are in the order of their first rows.
+pub fn read(sheet: [u8]) -> List<Area> {
+  text = char_per_byte(sheet.strip_prefix("\u{feff}") else sheet)
+  var rows = csv.named_reader(text, ','), drafts = Map<(Text, Text), Draft>()
+  sheets.check_columns(rows, ["area", "latitude", "longitude"])
+  while rows.next() {
+    area = read_name(rows.get("area") else panic("the columns were checked")) catch flaw {
+      fail BadOutline { line: rows.line, flaw }
+    }
+
+    position = rows.decode<Position>()
+    key: (Text, Text) = (area, rows.get("ring") else "")
+    edit draft = drafts.get_or_insert(key, Draft { area, first_line: rows.line })
+    draft.corners.push(Corner {
+      latitude: position.latitude.units,
+      longitude: position.longitude.units,
+    })
+  }
+
+  gather(drafts.values())
+}
+
+// The CSV reader takes only text. Replacing the bytes that aren't UTF-8 would hide a garbled name,
+// and could give two rings one label, so each byte goes through it as a character of its own.
+fn char_per_byte(bytes: [u8]) -> Text {
+  var text = ""
+  for byte in bytes { text.push_char(Char(byte)) }
+  text
+}
+
+fn read_name(cell: Str) -> Text {
+  var bytes = List<u8>()
+  for char in cell.chars { bytes.push(u8(Int(char))) }
+  name = bytes.into_text() else fail Flaw.garbled_name
+  if name.is_empty() { fail Flaw.empty_name }
+  if name == atlas.elsewhere or name == atlas.total { fail Flaw.reserved_name }
+  name
+}
+
+fn gather(take drafts: List<Draft>) -> List<Area> {
+  var areas = Map<Text, Area>()
+  for draft in take drafts {
+    if Set.of(draft.corners).size < 3 {
+      fail BadOutline { line: draft.first_line, flaw: :short_ring }
+    }
+
+    areas.get_or_insert(draft.area, Area { name: draft.area, rings: [] }).rings.push(draft.corners)
+  }
+
+  areas.values()
+}

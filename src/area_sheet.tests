@@ -1,0 +1,65 @@
+import ./samples { ring }
+
+const degree = 10_000_000
+
+fn triangle_named(name: [u8]) -> List<u8> {
+  concat(["area,latitude,longitude\n", name, ",0,0\n", name, ",0,1\n", name, ",1,0\n"])
+}
+
+test "a ring's rows needn't be adjacent, and areas may share a label" {
+  sheet = "ring,area,latitude,longitude\n"
+    + "x,B,0,0\nx,A,1,1\n,B,0,0\n"
+    + "x,A,0,1\n,B,0,-1\nx,B,0,1\n"
+    + ",B,-1,0\nx,B,1,0\nx,A,1,0\n"
+  expect read(sheet) == [
+    Area {
+      name: "B",
+      rings: [ring([(0, 0), (0, degree), (degree, 0)]), ring([(0, 0), (0, -degree), (-degree, 0)])],
+    },
+    Area { name: "A", rings: [ring([(degree, degree), (0, degree), (degree, 0)])] },
+  ]
+}
+
+test "a name is kept exactly, whether or not the sheet has a byte-order mark" {
+  name: Text = each("እንጦጦ", " ", " (total)", "(Total)", "\u{fffd}", "\u{feff}a", "a\r\nb", "'=1")
+  sheet = concat([each("", "\u{feff}"), triangle_named("\"{name}\"")])
+  expect read(sheet).map(area => area.name) == [name]
+}
+
+test "any UTF-8 passes through the reader unchanged" (name: Text) {
+  expect read_name(char_per_byte("a{name}")) == "a{name}"
+}
+
+test "a bad name is refused with its line" {
+  expect read(triangle_named(each("", "\"\""))) fails BadOutline { line: 2, flaw: :empty_name }
+  expect read(triangle_named([0xe1, 0x8a])) fails BadOutline { line: 2, flaw: :garbled_name }
+  expect read(triangle_named(each("(total)", "(elsewhere)"))) fails BadOutline {
+    line: 2,
+    flaw: :reserved_name,
+  }
+}
+
+test "labels and spare columns needn't be UTF-8, and different labels stay different" {
+  var sheet = copy "area,ring,note,latitude,longitude\n".bytes
+  for byte in [0xe8, 0xe9] {
+    odd = [u8(byte)]
+    for corner in ["0,0", "0,1", "1,0"] {
+      sheet.append(concat(["A,", odd, ",", odd, ",{corner}\n"]))
+    }
+  }
+
+  expect read(sheet)[0].rings.size == 2
+}
+
+test "a ring with too few different corners is refused with its first line" {
+  sheet = "area,ring,latitude,longitude\nA,1,0,0\n\nA,2,5,5\nA,1,0,1\nA,2,5,6\nA,2,5.0,5\nA,1,1,0\n"
+  expect read(sheet) fails BadOutline { line: 4, flaw: :short_ring }
+  expect read(sheet + "A,2,5,7\n")[0].rings.size == 2
+}
+
+test "a bad coordinate or a missing column is refused" {
+  corner = each("91,0", "0,180.0000001", "0.00000001,0", ",0", "0,east")
+  expect read(concat([triangle_named("A"), "A,{corner}\n"])) fails csv.RecordError { line: 5, .. }
+  expect read(each("", "latitude,longitude\n")) fails sheets.MissingColumn { name: "area" }
+  expect read("area,latitude,longitude\n").is_empty()
+}
