@@ -1,5 +1,7 @@
 // The storage engine: one campaign's tree, register and history, kept in step in one file of pages.
 import bytes { Bytes }
+import ./atlas { Area }
+import ./breakdown { Breakdown }
 import ./history
 import ./page_file { Address, Capacity, Damaged, PageFile, Version }
 import ./register { Register, Seedling, Tag }
@@ -63,6 +65,10 @@ pub fn Snapshot.open(folder: Path) -> Snapshot {
 }
 
 pub fn Snapshot.count(self, area: Bounds) -> Totals { @header.tree.count(@pages, area) }
+
+pub fn Snapshot.count_by_area(self, areas: [Area], period: Bounds) -> Breakdown {
+  breakdown.count(@header.tree, @pages, areas, period)
+}
 
 pub fn Snapshot.find(self, tag: Tag) -> Seedling {
   var tags = Register(@header.register(), @header.capacity)

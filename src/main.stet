@@ -4,10 +4,13 @@ import csv
 import io
 import system
 import time
+import ./area_sheet
+import ./atlas
 import ./audit
 import ./campaign { Refusal, Snapshot }
 import ./notation { Latitude, Longitude }
 import ./page_file { Capacity, Damaged }
+import ./printout
 import ./register { Tag }
 import ./sheets
 import ./space { Bounds, Point, everywhere }
@@ -44,6 +47,8 @@ type Command =
   | show(tag: Tag)
   // count the seedlings in an area and a period, edges included
   | count(Query)
+  // count by the outlines in a CSV file: area,latitude,longitude and maybe ring
+  | report(file: cli.File, Period)
   // print every split so far, and those that it forced
   | cascades
   // print the tree's boxes and their totals
@@ -64,8 +69,14 @@ data Query {
   to: time.Date?,    // the last planting day
 }
 
+data Period {
+  from: time.Date?,  // the first planting day
+  to: time.Date?,    // the last planting day
+}
+
 Options is cli.Cli { folder as "DIR", command as "COMMAND" }
 Init is cli.Cli { capacity as "--capacity N" }
+Period is cli.Cli { from as "--from DAY", to as "--to DAY" }
 
 Query is cli.Cli {
   south as "--south DEGREES"
@@ -101,12 +112,28 @@ fn Query.area(self) -> Bounds {
   Bounds { low, high }
 }
 
+fn whole_globe(from: time.Date?, to: time.Date?) -> Bounds {
+  Query { south: none, north: none, west: none, east: none, from, to }.area()
+}
+
 fn record_sheet(folder: Path, kind: sheets.Kind, file: Path) {
   // The columns that are used are ASCII, so the others' encoding doesn't matter.
   sheet = io.read(file).utf8_lossy()
   var summary = sheets.Summary {}
   campaign.change(folder, (edit draft) => summary = sheets.record(edit draft, kind, sheet))
   Console.print("{summary.recorded} recorded, {summary.repeated} already known")
+}
+
+fn print_report(folder: Path, file: Path, asked: Period) {
+  period = whole_globe(asked.from, asked.to)
+  areas = area_sheet.read(io.read(file))
+  counted = Snapshot.open(folder).count_by_area(areas, period)
+  Console.print(printout.report_header)
+  for row, name in atlas.row_names(areas) {
+    Console.print(printout.report_line(name, counted.rows[row]))
+  }
+
+  Console.print(printout.report_line(atlas.total, counted.total))
 }
 
 fn print_boxes(saved: Snapshot) {
@@ -133,6 +160,7 @@ fn run(folder: Path, command: Command) {
     :survey(file) => record_sheet(folder, :survey, file.path())
     :show(tag) => Console.print(notation.seedling_text(Snapshot.open(folder).find(tag)))
     :count(query) => Console.print(notation.totals_text(Snapshot.open(folder).count(query.area())))
+    :report(file, period) => print_report(folder, file.path(), period)
     :cascades => {
       splits = Snapshot.open(folder).splits()
       for entry in splits { Console.print(notation.split_text(entry)) }
@@ -177,6 +205,7 @@ fn main() -> u8 {
       sheets.RefusedRow(row) => report(:refused, "line {row.line}: {refusal_text(row.refusal)}")
       sheets.MissingColumn(column) =>
         report(:refused, "the sheet has no column named {column.name}")
+      area_sheet.BadOutline(bad) => report(:refused, "line {bad.line}: {bad.flaw.message}")
       csv.ParseError(e) => report(:refused, "{e}")
       csv.RecordError(e) => report(:refused, "{e}")
       Backward(range) => report(:bad_arguments, range.message)

@@ -1,9 +1,12 @@
 // A slow model of what an area holds, which shares no geometry with the program.
 import random
 import ./atlas { Area }
+import ./campaign
 import ./edge { Corner }
 import ./outline { Ring }
+import ./register { Seedling }
 import ./space { Point }
+import ./totals { Status }
 
 // A corner as it's seen from the point that's being placed.
 data Offset { x: i128, y: i128 }
@@ -58,4 +61,28 @@ pub fn random_areas(edit rng: random.Rng, width: Int) -> List<Area> {
 
 pub fn row_of(areas: [Area], point: Point) -> Size {
   areas.find_where(area => holds(area.rings, point)) else areas.size
+}
+
+// Makes a campaign in db, in three changes, and returns its seedlings by rising tag. They're on the
+// same grid as the corners, over four days, and their tags say nothing of where.
+pub fn plant_at_random(edit rng: random.Rng, count: Int, width: Int) -> List<Seedling> {
+  var seedlings = List.filled_by(count, tag => Seedling {
+    tag,
+    point: Point { latitude: rng.below(width), longitude: rng.below(width), day: rng.below(4) },
+    status: Status.all[rng.below(3)],
+  })
+
+  rng.shuffle(edit seedlings)
+  campaign.create("db", 8)
+  for batch in seedlings.chunks(count / 3 + 1) {
+    campaign.change(
+      "db",
+      (edit draft) => for seedling in batch {
+        _ = draft.plant(seedling.tag, seedling.point)
+        _ = draft.mark(seedling.tag, seedling.status)
+      },
+    )
+  }
+
+  seedlings.sorted_by(seedling => seedling.tag)
 }

@@ -1,7 +1,7 @@
 // Values that several modules' tests share.
 import ./edge { Corner }
 import ./outline { Ring }
-import ./space { Bounds, Point }
+import ./space { Bounds, Point, everywhere }
 
 pub fn point(latitude: Int, longitude: Int, day: Int) -> Point {
   Point { latitude, longitude, day }
@@ -17,4 +17,11 @@ pub fn ring(corners: [(Int, Int)]) -> Ring {
 
 pub fn square(low: Int, high: Int) -> Ring {
   ring([(low, low), (low, high), (high, high), (high, low)])
+}
+
+pub fn days(first: Int, last: Int) -> Bounds {
+  Bounds {
+    low: Point { ..everywhere.low, day: first },
+    high: Point { ..everywhere.high, day: last },
+  }
 }

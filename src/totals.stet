@@ -10,6 +10,11 @@ pub data Update { before: Status?, after: Status }
 
 pub fn Totals.planted(self) -> Int { @unchecked + @survived + @died }
 
+// How many in a thousand of those that were checked survived.
+pub fn Totals.survival_per_mille(self) -> Int? {
+  @survived.mul_div(1000, @survived + @died, :half_up)
+}
+
 pub fn Totals.having(self, status: Status) -> Size {
   match status {
     :unchecked => @unchecked
