@@ -1,8 +1,9 @@
 // The storage engine: one campaign's tree, register and history, kept in step in one file of pages.
 import bytes { Bytes }
-import ./atlas { Area }
+import ./atlas { Area, Atlas }
 import ./breakdown { Breakdown }
 import ./history
+import ./listing { Filter, Listed }
 import ./page_file { Address, Capacity, Damaged, PageFile, Version }
 import ./register { Register, Seedling, Tag }
 import ./reshaping { Event }
@@ -68,6 +69,12 @@ pub fn Snapshot.count(self, area: Bounds) -> Totals { @header.tree.count(@pages,
 
 pub fn Snapshot.count_by_area(self, areas: [Area], period: Bounds) -> Breakdown {
   breakdown.count(@header.tree, @pages, areas, period)
+}
+
+pub fn Snapshot.list(self, areas: [Area], filter: Filter) -> List<Listed> {
+  var seedlings = List<Seedling>()
+  register.for_each(@pages, @header.register(), seedling => seedlings.push(seedling))
+  listing.select(seedlings, Atlas(areas), filter)
 }
 
 pub fn Snapshot.find(self, tag: Tag) -> Seedling {

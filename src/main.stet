@@ -8,6 +8,7 @@ import ./area_sheet
 import ./atlas
 import ./audit
 import ./campaign { Refusal, Snapshot }
+import ./listing { Filter }
 import ./notation { Latitude, Longitude }
 import ./page_file { Capacity, Damaged }
 import ./printout
@@ -49,6 +50,8 @@ type Command =
   | count(Query)
   // count by the outlines in a CSV file: area,latitude,longitude and maybe ring
   | report(file: cli.File, Period)
+  // print the seedlings that a report counts, each with its area
+  | list(file: cli.File, Selection)
   // print every split so far, and those that it forced
   | cascades
   // print the tree's boxes and their totals
@@ -74,6 +77,13 @@ data Period {
   to: time.Date?,    // the last planting day
 }
 
+data Selection {
+  from: time.Date?,  // the first planting day
+  to: time.Date?,    // the last planting day
+  area: Text?,       // a name in the file, or (elsewhere)
+  status: Status?,
+}
+
 Options is cli.Cli { folder as "DIR", command as "COMMAND" }
 Init is cli.Cli { capacity as "--capacity N" }
 Period is cli.Cli { from as "--from DAY", to as "--to DAY" }
@@ -86,6 +96,15 @@ Query is cli.Cli {
   from as "--from DAY"
   to as "--to DAY"
 }
+
+Selection is cli.Cli {
+  from as "--from DAY"
+  to as "--to DAY"
+  area as "--area NAME"
+  status as "--status STATUS"
+}
+
+data UnknownArea { name: Text }
 
 table Backward | message: Str {
   latitudes    | "--south is north of --north"
@@ -136,6 +155,22 @@ fn print_report(folder: Path, file: Path, asked: Period) {
   Console.print(printout.report_line(atlas.total, counted.total))
 }
 
+fn print_list(folder: Path, file: Path, asked: Selection) {
+  var filter = Filter { period: whole_globe(asked.from, asked.to), status: asked.status }
+  areas = area_sheet.read(io.read(file))
+  names = atlas.row_names(areas)
+  if asked.area is some(name) {
+    row = names.find(name) else fail UnknownArea { name }
+    filter.row = row
+  }
+
+  found = Snapshot.open(folder).list(areas, filter)
+  Console.print(printout.list_header)
+  for listed in found {
+    Console.print(printout.list_line(listed.seedling, names[listed.row]))
+  }
+}
+
 fn print_boxes(saved: Snapshot) {
   top = saved.header.tree
   top.for_each_box(saved.pages, box => {
@@ -161,6 +196,7 @@ fn run(folder: Path, command: Command) {
     :show(tag) => Console.print(notation.seedling_text(Snapshot.open(folder).find(tag)))
     :count(query) => Console.print(notation.totals_text(Snapshot.open(folder).count(query.area())))
     :report(file, period) => print_report(folder, file.path(), period)
+    :list(file, selection) => print_list(folder, file.path(), selection)
     :cascades => {
       splits = Snapshot.open(folder).splits()
       for entry in splits { Console.print(notation.split_text(entry)) }
@@ -209,6 +245,7 @@ fn main() -> u8 {
       csv.ParseError(e) => report(:refused, "{e}")
       csv.RecordError(e) => report(:refused, "{e}")
       Backward(range) => report(:bad_arguments, range.message)
+      UnknownArea(area) => report(:bad_arguments, "the sheet has no area named {area.name}")
       io.Error(e) => report(:file_failed, "{e}")
       Damaged(damage) => report(:damaged, damage_text(damage))
       audit.Miscount(at) =>

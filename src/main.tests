@@ -338,7 +338,7 @@ test "with no areas, everything is elsewhere" with scenarios {
 }
 
 test "bad outlines or a bad period print only a message" with scenarios {
-  command = "db report"
+  command = each("db report", "db list")
   with_woredas(() => {
     start = "area,latitude,longitude\nSululta,9,38\nSululta,10,38\nSululta,10,39\n"
     scenarios.write_file("short", start + "Road,9,38\nRoad,9,39\nRoad,9,38\n")
@@ -353,5 +353,53 @@ test "bad outlines or a bad period print only a message" with scenarios {
     expect run_command("{command} areas --from 2026-07-02 --to 2026-07-01")
       == failure(2, "--from is after --to")
     expect run_command("{command} missing").exit_code == 3
+  })
+}
+
+test "a list has each seedling of the period with its area, by rising tag" with scenarios {
+  with_woredas(() => {
+    expect output_of("list areas --to 2026-07-31") == """
+      tag,latitude,longitude,day,status,area
+      2,9.5,38.5,2026-07-01,died,Sululta
+      3,9.4999999,38.5,2026-07-02,survived,"Bereh, east"
+      4,9.8,38.2,2026-07-02,unchecked,እንጦጦ
+      5,9.7,38.2,2026-07-03,survived,Sululta
+      6,11.1,38.1,2026-07-03,unchecked,Sululta
+      7,38.2,9.5,2026-07-03,died,(elsewhere)
+      8,10,37.5,2026-07-04,survived,(elsewhere)
+      9,9,39,2026-07-04,died,"Bereh, east"
+      100,9.5,38.2,2026-07-01,survived,Sululta
+
+      """
+  })
+}
+
+test "a list can keep just one area and one status" with scenarios {
+  with_woredas(() => {
+    expect output_of("list areas --area 'Bereh, east' --status died --to 2026-07-31")
+      == "tag,latitude,longitude,day,status,area\n9,9,39,2026-07-04,died,\"Bereh, east\"\n"
+    expect output_of("list areas --area '(elsewhere)' --status died").lines()[1..]
+      == ["7,38.2,9.5,2026-07-03,died,(elsewhere)"]
+    expect output_of("list areas --area እንጦጦ").lines()[1..]
+      == ["4,9.8,38.2,2026-07-02,unchecked,እንጦጦ"]
+    expect output_of("list areas --area Yaya") == "tag,latitude,longitude,day,status,area\n"
+    for name in ["yaya", "(total)"] {
+      expect run_command("db list areas --area '{name}'")
+        == failure(2, "the sheet has no area named {name}")
+    }
+
+    expect run_command("db list areas --status alive").exit_code == 2
+  })
+}
+
+test "a list can be loaded and surveyed as another campaign" with scenarios {
+  with_woredas(() => {
+    listed = output_of("list areas")
+    scenarios.write_file("listed", listed)
+    for command in ["init", "load listed", "survey listed"] {
+      expect run_command("other {command}").exit_code == 0
+    }
+
+    expect run_command("other list areas") == CommandResult { stdout: listed }
   })
 }

@@ -37,9 +37,9 @@ pub fn to_point(latitude: Latitude, longitude: Longitude, day: time.Date) -> Poi
   Point { latitude: latitude.units, longitude: longitude.units, day: day.day_number() }
 }
 
-fn degrees(units: Int) -> Text { Degrees.units(units).text().without_trailing_zeros() }
+pub fn degrees(units: Int) -> Text { Degrees.units(units).text().without_trailing_zeros() }
 
-fn date(day: time.DayNumber) -> Text { "{time.Date.from_day_number(day)}" }
+pub fn date(day: time.DayNumber) -> Text { "{time.Date.from_day_number(day)}" }
 
 pub fn point_text(point: Point) -> Text {
   "{degrees(point.latitude)} {degrees(point.longitude)} on {date(point.day)}"

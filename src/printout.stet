@@ -1,4 +1,6 @@
 // The lines of the CSV sheets that are printed.
+import ./notation { date, degrees }
+import ./register { Seedling }
 import ./totals { Totals }
 
 pub const report_header = "area,planted,survived,died,unchecked,survival"
@@ -6,6 +8,14 @@ pub const report_header = "area,planted,survived,died,unchecked,survival"
 pub fn report_line(name: Str, sum: Totals) -> Text {
   percent = sum.survival_per_mille().map(rate => "{rate / 10}.{rate % 10}") else ""
   "{cell(name)},{sum.planted()},{sum.survived},{sum.died},{sum.unchecked},{percent}"
+}
+
+pub const list_header = "tag,latitude,longitude,day,status,area"
+
+pub fn list_line(seedling: Seedling, area: Str) -> Text {
+  Seedling { tag, point, status } = seedling
+  "{tag},{degrees(point.latitude)},{degrees(point.longitude)},{date(point.day)},"
+    + "{status.name},{cell(area)}"
 }
 
 const needs_quotes = ascii_set(",\"\r\n")

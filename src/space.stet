@@ -73,6 +73,21 @@ pub fn Bounds.overlaps(self, other: Bounds) -> Bool {
   @low.is_at_most(other.high) and other.low.is_at_most(@high)
 }
 
+pub fn Bounds.grown_to(self, point: Point) -> Bounds {
+  Bounds {
+    low: Point {
+      latitude: min(@low.latitude, point.latitude),
+      longitude: min(@low.longitude, point.longitude),
+      day: min(@low.day, point.day),
+    },
+    high: Point {
+      latitude: max(@high.latitude, point.latitude),
+      longitude: max(@high.longitude, point.longitude),
+      day: max(@high.day, point.day),
+    },
+  }
+}
+
 pub fn Bounds.straddles(self, cut: Cut) -> Bool { @low.is_below(cut) and not @high.is_below(cut) }
 
 // Returns the low half and the high half.
