@@ -1,6 +1,8 @@
 // Checks a whole campaign. Reading a page of the tree checks its boxes and totals against its
-// parent's, so what's left is to read them all, and compare the leaves with the register.
+// parent's, so what's left is to read them all, and compare the leaves and the index with the
+// register.
 import ./campaign { Snapshot }
+import ./place_index { Entry, Misindexed }
 import ./register
 import ./space { Point }
 import ./totals { Totals, Update }
@@ -12,8 +14,14 @@ pub data Report { seedlings: Size = 0, boxes: Size = 0, splits: Size = 0, forced
 pub data Miscount { point: Point }
 
 pub fn check(saved: Snapshot) -> Report {
-  var report = Report {}, unseen = Map<Point, Totals>()
+  var report = Report {}, unseen = Map<Point, Totals>(), misindexed: register.Tag? = none
+  indexed = read_index(saved)
   register.for_each(saved.pages, saved.header.register(), seedling => {
+    if indexed is some(entries)
+        and entries.get(report.seedlings) != Entry(seedling.point, seedling.tag) {
+      misindexed = misindexed else seedling.tag
+    }
+
     report.seedlings += 1
     unseen.get_or_insert(seedling.point, Totals {})
       .apply(Update { before: none, after: seedling.status })
@@ -28,10 +36,19 @@ pub fn check(saved: Snapshot) -> Report {
   })
 
   if unseen.keys().first() is some(point) { fail Miscount { point } }
+  if (misindexed else indexed?.get(report.seedlings)?.tag) is some(tag) { fail Misindexed { tag } }
   splits = saved.splits()
   Report {
     ..report,
     splits: splits.size,
     forced: splits.count(entry => entry.split.cause is :forced),
   }
+}
+
+// In the register's order.
+fn read_index(saved: Snapshot) -> List<Entry>? {
+  var entries = List<Entry>()
+  place_index.for_each(saved.pages, try saved.header.index, entry => entries.push(entry))
+  entries.sort_by_int(entry => entry.tag)
+  entries
 }

@@ -6,11 +6,11 @@ import ./samples { point }
 
 with Fs, Disk, FileInfo, FileControl = FakeDisk.new()
 
-fn plant_a_road() {
+fn plant_a_road(seedlings: Int = 80) {
   campaign.create("db", 8)
   campaign.change(
     "db",
-    (edit draft) => for tag in 0..80 { _ = draft.plant(tag, point(tag, tag, tag)) },
+    (edit draft) => for tag in 0..seedlings { _ = draft.plant(tag, point(tag, tag, tag)) },
   )
 }
 
@@ -24,7 +24,9 @@ test "every box but each level's first comes from a recorded split" {
 }
 
 test "damage to any page is found" {
-  plant_a_road()
+  (seedlings, is_indexed) = each((80, false), (120, true))
+  plant_a_road(seedlings)
+  expect (Snapshot.open("db").header.index is not none) == is_indexed
   page_count = Snapshot.open("db").header.page_count
   for page in 0..page_count {
     Fs.files["db/pages"][4096 * page + 20] ^= 1
@@ -48,4 +50,23 @@ test "a seedling that only the register knows of, or has a mark for, is found" {
   pages.commit()
   _ = take pages
   expect check_saved() fails Miscount(found) and found.point == seedling.point
+}
+
+test "an index that lacks, misplaces or invents a seedling is found" {
+  plant_a_road(120)
+  var entries = List.filled_by(120, tag => Entry(point(tag, tag, tag), tag))
+  wrong = each(5, 6, 120)
+  match wrong {
+    5 => _ = entries.remove(5)
+    6 => entries[6] = Entry(point(6, 7, 6), 6)
+    else => entries.push(Entry(point(1, 1, 1), 120))
+  }
+
+  header = copy Snapshot.open("db").header
+  var pages = PageFile.open_to_write("db")
+  index = place_index.add(edit pages, none, entries, 8)
+  pages.write(0, campaign.Header { ..header, index, page_count: pages.page_count() })
+  pages.commit()
+  _ = take pages
+  expect check_saved() fails Misindexed(found) and found.tag == wrong
 }

@@ -1,10 +1,11 @@
-// The storage engine: one campaign's tree, register and history, kept in step in one file of pages.
+// The storage engine: one campaign's tree, register, index and history, kept in step in one file.
 import bytes { Bytes }
 import ./atlas { Area, Atlas }
 import ./breakdown { Breakdown }
 import ./history
 import ./listing { Filter, Listed }
 import ./page_file { Address, Capacity, Damaged, PageFile, Version }
+import ./place_index
 import ./register { Register, Seedling, Tag }
 import ./reshaping { Event }
 import ./soundness { Nodes }
@@ -15,6 +16,9 @@ import ./tree_editor { TreeEditor }
 
 const header_page = 0
 
+// A smaller campaign has no index, since its whole register is about as quick to read.
+const min_indexed_pages = 64
+
 pub data Header {
   capacity: Capacity?,
   page_count: Size,
@@ -23,6 +27,7 @@ pub data Header {
   register_version: Version = 0,
   history_end: Size? = none,
   history_version: Version = 0,
+  index: Address? = none,
 }
 
 Header is Bytes { is_saved = true }
@@ -90,6 +95,7 @@ pub type Change {
   tree: TreeEditor,
   register: Register,
   splits: List<history.Entry> = [],
+  planted: List<place_index.Entry> = [],
 }
 
 // Saves all that `work` does, or nothing if it fails.
@@ -135,6 +141,7 @@ pub fn change<E>(folder: Path, work: fn(edit Change) fails E) {
   work(edit draft)
 
   var pages = take draft.pages
+  index = update_index(edit pages, before, take draft.planted)
   grown = (take draft.tree).finish(edit pages)
   tags = (take draft.register).finish(edit pages)
   splits = history.append(edit pages, before.history(), draft.splits)
@@ -146,10 +153,31 @@ pub fn change<E>(folder: Path, work: fn(edit Change) fails E) {
     register_version: tags.version,
     history_end: splits?.page,
     history_version: splits?.version else 0,
+    index,
   }
 
   if after != before { pages.write(header_page, after) }
   pages.commit()
+}
+
+// Returns the index's new root. This may read the old register, so that mustn't be written yet.
+fn update_index(
+  edit pages: PageFile,
+  before: Header,
+  take added: List<place_index.Entry>,
+) -> Address? {
+  if before.index is none {
+    if pages.page_count() < min_indexed_pages { return none }
+    register.for_each(pages, before.register(), seedling => {
+      added.push(place_index.Entry(seedling.point, seedling.tag))
+    }) catch Damaged(_) {
+      // Nothing can mend that page, so failing would stop all work, even what doesn't need it.
+      Log.line("seedlings: the register is damaged, so it wasn't indexed. Run check.")
+      return none
+    }
+  }
+
+  place_index.add(edit pages, before.index, added, before.capacity)
 }
 
 // If the tree was sound, it still is, and its seedlings differ by just this update.
@@ -187,6 +215,7 @@ pub fn Change.plant(edit self, tag: Tag, point: Point) -> Bool {
   }
 
   @record(Seedling { tag, point, status: :unchecked }, before: none)
+  @planted.push(place_index.Entry(point, tag))
   true
 }
 

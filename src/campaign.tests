@@ -299,3 +299,30 @@ test "whatever else is damaged, an old journal destroys no page of a later chang
     }
   }
 }
+
+// Leaves the header as it would have been saved before there was an index.
+fn forget_index() {
+  var pages = PageFile.open_to_write("db")
+  pages.write(0, Header { ..read_header(pages), index: none })
+  pages.commit()
+}
+
+test "any change indexes a campaign that was saved without an index, even a repeated one" {
+  _ = grow_a_road()
+  forget_index()
+  take_step(each(Step.plant(110, 1, 2, 3), Step.plant(1, 1, 1, 1), Step.mark(1, :unchecked)))
+  saved = Snapshot.open("db")
+  expect saved.header.index is not none
+  expect audit.check(saved).seedlings == saved.count(everywhere).planted()
+}
+
+test "damage that only indexing meets is reported, but doesn't stop the change" {
+  _ = grow_a_road()
+  forget_index()
+  Fs.files["db/pages"][2 * 4096 + 20] ^= 1  // This page has the lowest tags.
+  take_step(:plant(110, 1, 2, 3))
+  expect Log.line.calls.size == 1
+  saved = Snapshot.open("db")
+  expect saved.header.index is none and saved.count(everywhere).planted() == 111
+  expect saved.list([], Filter { period: everywhere, row: 0 }) fails Damaged.page(2)
+}

@@ -11,6 +11,7 @@ import ./campaign { Refusal, Snapshot }
 import ./listing { Filter }
 import ./notation { Latitude, Longitude }
 import ./page_file { Capacity, Damaged }
+import ./place_index { Misindexed }
 import ./printout
 import ./register { Tag }
 import ./sheets
@@ -248,6 +249,7 @@ fn main() -> u8 {
       UnknownArea(area) => report(:bad_arguments, "the sheet has no area named {area.name}")
       io.Error(e) => report(:file_failed, "{e}")
       Damaged(damage) => report(:damaged, damage_text(damage))
+      Misindexed(at) => report(:damaged, "the index is wrong at tag {at.tag}")
       audit.Miscount(at) =>
         report(:damaged, "the totals are wrong at {notation.point_text(at.point)}")
     }

@@ -217,6 +217,18 @@ test "whatever fails, a survey is all there or not there at all" with scenarios 
   with_full_root(() => check_all_or_nothing("db survey road", reads: whole_state))
 }
 
+// The shorter road is one that gets its index from this load.
+test "whatever fails, the index stays in step with the register" with scenarios {
+  set_time_limit(120s)
+  length = each(100, 120)
+  scenarios.run(main, autostart: false, () => {
+    scenarios.write_file("road", road_sheet(1, length))
+    scenarios.write_file("more", road_sheet(length + 1, length + 2))
+    for command in ["init --capacity 8", "load road"] { _ = output_of(command) }
+    check_all_or_nothing("db load more", reads: ["db check"])
+  })
+}
+
 test "whatever fails, a new campaign is whole or absent" with scenarios {
   scenarios.run(main, autostart: false, () => check_all_or_nothing("db init", reads: ["db check"]))
 }

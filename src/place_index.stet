@@ -14,6 +14,9 @@ pub type Place = Int where it >= 0
 
 pub data Entry { place: Place, tag: Tag }
 
+// The index and the register disagree about this seedling.
+pub data Misindexed { tag: Tag }
+
 // Both kinds are sorted by place.
 type Node = entries(List<Entry>) | directory(List<Section>)
 
@@ -24,7 +27,9 @@ fn Section.address(self) -> Address { Address { page: @page, version: @version }
 
 Node is Bytes { is_saved = true }
 
-pub fn place_of(point: Point) -> Place {
+pub fn Entry.new(point: Point, tag: Tag) -> Entry { Entry { place: place_of(point), tag } }
+
+fn place_of(point: Point) -> Place {
   north = spread(u32(point.latitude - everywhere.low.latitude))
   east = spread(u32(point.longitude - everywhere.low.longitude))
   Int((north << 1) | east)
