@@ -34,6 +34,11 @@ pub fn Atlas.only_row(self) -> Size? {
   if @contenders.is_empty() { @fallback } else { none }
 }
 
+// It's false only if no point belongs to the row.
+pub fn Atlas.may_give(self, row: Size) -> Bool {
+  @fallback == row or @contenders.any(contender => contender.row == row)
+}
+
 // A smaller atlas that gives each point of the box the same row.
 pub fn Atlas.within(self, box: Bounds) -> Atlas {
   var contenders = List<Contender>()

@@ -1,7 +1,7 @@
-// Counts a period's seedlings by area.
+// Counts a period's seedlings by area, and finds where each area's are.
 import ./atlas { Area, Atlas }
 import ./page_file { PageFile }
-import ./space { Bounds }
+import ./space { Bounds, Point }
 import ./totals { Totals }
 import ./tree { Tree, read_branch, read_leaf }
 
@@ -30,4 +30,28 @@ fn add_below(top: Tree, pages: PageFile, wider: Atlas, period: Bounds, edit rows
       add_below(Tree { root: child, level: top.level - 1 }, pages, map, period, edit rows)
     }
   }
+}
+
+// The points of the seedlings that one row counts. It reads only the pages that may have some.
+pub fn points_of(
+  top: Tree,
+  pages: PageFile,
+  wider: Atlas,
+  period: Bounds,
+  row: Size,
+) -> List<Point> {
+  if not period.overlaps(top.root.bounds) { return [] }
+  map = wider.within(top.root.bounds)
+  if not map.may_give(row) { return [] }
+  if top.level == 0 {
+    in_leaf = read_leaf(pages, top.root).spots.map(spot => spot.point)
+    return in_leaf.filter(point => period.has(point) and map.row_of(point) == row)
+  }
+
+  var points = List<Point>()
+  for child in read_branch(pages, top.root).children {
+    points.append(points_of(Tree { root: child, level: top.level - 1 }, pages, map, period, row))
+  }
+
+  points
 }

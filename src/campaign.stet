@@ -77,9 +77,19 @@ pub fn Snapshot.count_by_area(self, areas: [Area], period: Bounds) -> Breakdown 
 }
 
 pub fn Snapshot.list(self, areas: [Area], filter: Filter) -> List<Listed> {
+  map = Atlas(areas)
   var seedlings = List<Seedling>()
-  register.for_each(@pages, @header.register(), seedling => seedlings.push(seedling))
-  listing.select(seedlings, Atlas(areas), filter)
+  if filter.row is some(row) and @header.index is some(index) {
+    points = breakdown.points_of(@header.tree, @pages, map, filter.period, row)
+    var tags = Register(@header.register(), @header.capacity)
+    for tag in place_index.tags_at(@pages, index, points).sorted() {
+      seedlings.push(tags.find(@pages, tag) else fail place_index.Misindexed { tag })
+    }
+  } else {
+    register.for_each(@pages, @header.register(), seedling => seedlings.push(seedling))
+  }
+
+  listing.select(seedlings, map, filter)
 }
 
 pub fn Snapshot.find(self, tag: Tag) -> Seedling {

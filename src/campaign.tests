@@ -2,7 +2,7 @@ import io
 import random
 import system { FakeDisk }
 import ./audit
-import ./samples { cube, point }
+import ./samples { cube, point, square }
 import ./space { everywhere }
 
 with Fs, Disk, FileInfo, FileControl = FakeDisk.new()
@@ -148,6 +148,12 @@ fn answers() -> List<Text?> {
   for tag in 0..110 by 3 {
     found.push(some("{saved.find(tag)}") catch Damaged(_) { none })
     found.push(some("{saved.count(cube(tag, tag))}") catch Damaged(_) { none })
+  }
+
+  areas = [Area { name: "site", rings: [square(20, 70)] }]
+  found.push(some("{saved.count_by_area(areas, everywhere)}") catch Damaged(_) { none })
+  for filter in [Filter { period: everywhere }, Filter { period: everywhere, row: 0 }] {
+    found.push(some("{saved.list(areas, filter)}") catch Damaged(_) { none })
   }
 
   found.push(some("{audit.check(saved)}") catch Damaged(_) { none })

@@ -415,3 +415,40 @@ test "a list can be loaded and surveyed as another campaign" with scenarios {
     expect run_command("other list areas") == CommandResult { stdout: listed }
   })
 }
+
+const roadside = "area,latitude,longitude\nA,9,38\nA,9.02,38.02\nA,9.02,38\n"
+
+test "a campaign from before pages had versions can be reported and listed" with scenarios {
+  scenarios.run(main, autostart: false, () => {
+    scenarios.write_file("db/pages", unversioned_pages)
+    scenarios.write_file("areas", roadside)
+    expect output_of("report areas").lines()[1] == "A,20,0,1,19,0.0"
+    expect output_of("list areas --area A --status died").lines()[1..]
+      == ["5,9.005,38.005,2026-06-01,died,A"]
+    expect scenarios.read_file_bytes("db/pages") == unversioned_pages
+  })
+}
+
+test "a report or a list that meets a damaged page prints nothing" with scenarios {
+  set_time_limit(120s)
+  command = each("report areas", "list areas", "list areas --area A")
+  scenarios.run(main, autostart: false, () => {
+    scenarios.write_file("road", road_sheet(1, 120))
+    scenarios.write_file("areas", roadside)
+    for step in ["init --capacity 8", "load road"] { _ = output_of(step) }
+    right = CommandResult { stdout: output_of(command) }
+    var pages = scenarios.read_file_bytes("db/pages") else panic("the campaign exists")
+    var refusals = 0
+    for page in 0..pages.size / 4096 {
+      pages[4096 * page + 8] ^= 1
+      scenarios.write_file("db/pages", pages)
+      pages[4096 * page + 8] ^= 1
+      outcome = run_command("db {command}")
+      if outcome == right { continue }
+      expect outcome == failure(4, "page {page} is damaged")
+      refusals += 1
+    }
+
+    expect refusals > 4
+  })
+}
