@@ -42,10 +42,24 @@ fn Header.history(self) -> Address? {
 
 pub type Refusal = unknown_tag(Tag) | tag_taken(Seedling)
 
+// `create` can be repeated only because it writes the same bytes each time, so this never gains a
+// field. It's read as a Header.
+data FirstHeader {
+  capacity: Capacity?,
+  page_count: Size,
+  tree: Tree,
+  register_root: Size,
+  register_version: Version = 0,
+  history_end: Size? = none,
+  history_version: Version = 0,
+}
+
+FirstHeader is Bytes
+
 // With no capacity, each page holds as much as fits.
 pub fn create(folder: Path, capacity: Capacity?) {
   (empty, root) = Tree.empty(page: 1)
-  header = Header { capacity, page_count: 3, tree: empty, register_root: 2 }
+  header = FirstHeader { capacity, page_count: 3, tree: empty, register_root: 2 }
   page_file.create(folder, [
     bytes.encode(header),
     bytes.encode(root),

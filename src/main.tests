@@ -182,6 +182,17 @@ test "a campaign from before pages had versions can be read and changed" with sc
   })
 }
 
+// What init saved before there was an index.
+const empty_pages: [u8] = embed "golden/empty.pages"
+
+test "init can be repeated on an empty campaign from before the index" with scenarios {
+  scenarios.run(main, autostart: false, () => {
+    scenarios.write_file("db/pages", empty_pages)
+    expect output_of("init") == ""
+    expect run_command("db init --capacity 8").exit_code == 3
+  })
+}
+
 // Runs the command, and then puts back one page from before it.
 fn lose_write(command: Str, page: Int) {
   earlier = scenarios.read_file_bytes("db/pages") else panic("the campaign exists")
