@@ -161,7 +161,8 @@ fn print_list(folder: Path, file: Path, asked: Selection) {
   areas = area_sheet.read(io.read(file))
   names = atlas.row_names(areas)
   if asked.area is some(name) {
-    row = names.find(name) else fail UnknownArea { name }
+    typed = system.raw_name_bytes(name)
+    row = names.find_where(its => its.bytes == typed) else fail UnknownArea { name }
     filter.row = row
   }
 

@@ -415,6 +415,19 @@ test "a list can keep just one area and one status" with scenarios {
   })
 }
 
+// Arguments use U+10FEFF to stand for a byte that isn't UTF-8.
+test "--area finds a name whatever its characters" with scenarios {
+  name: Text = each("-a", " ", "\u{feff}a", "\u{10feff}")
+  with_three_seedlings(() => {
+    scenarios.write_file(
+      "areas",
+      "area,latitude,longitude\n{name},11,37\n{name},13,37\n{name},11,39\n",
+    )
+    expect output_of("list areas '--area={system.decode_file_name(name)}'").lines()[1..]
+      == ["3,11.6,37.39,2026-07-17,died,{name}"]
+  })
+}
+
 test "a list can be loaded and surveyed as another campaign" with scenarios {
   with_woredas(() => {
     listed = output_of("list areas")
