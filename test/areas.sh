@@ -1,0 +1,62 @@
+#!/bin/sh
+# Reports and lists a million seedlings by 1,000 neighboring areas of 500 corners each, and compares
+# the output with awk's, which knows each seedling's area from how the borders were drawn.
+set -eu
+export LC_ALL=C
+
+# Positions are in units of 0.0001 degrees. The areas are 25 rows of 40, each 2,490 units high and
+# 2,000 wide. Their sides zigzag at 45 degrees, so some seedlings stand exactly on a border, and
+# those belong to the area to the south or the west, which comes first.
+awk '
+function zigzag(y) { return y % 20 < 10 ? y % 20 : 20 - y % 20 }
+function position(y, x) { return sprintf("%.10g,%.10g", 4 + y / 10000, 34 + x / 10000) }
+function report(name,    survived, checked, rate) {
+  survived = of[name, "survived"]
+  checked = survived + of[name, "died"]
+  if (checked > 0) rate = sprintf("%.1f", int((2000 * survived + checked) / (2 * checked)) / 10)
+  printf "%s,%d,%d,%d,%d,%s\n", name, checked + of[name, "unchecked"],
+    survived, of[name, "died"], of[name, "unchecked"], rate > "report.csv"
+}
+BEGIN {
+  print "area,latitude,longitude" > "areas.csv"
+  for (area = 0; area < 1000; area++)
+    for (corner = 0; corner < 500; corner++) {
+      y = 2490 * int(area / 40) + 10 * (corner < 250 ? corner : 499 - corner)
+      x = 2000 * (area % 40 + (corner >= 250)) + zigzag(y)
+      print "w" area "," position(y, x) > "areas.csv"
+    }
+
+  srand(1)
+  split("survived died unchecked", statuses)
+  print "tag,latitude,longitude,day,status,area" > "list.csv"
+  for (tag = 0; tag < 1000000; tag++) {
+    y = 1 + int(63000 * rand())
+    x = 1 + int(81000 * rand())
+    row = int((y - 1) / 2490)
+    column = int((x - 1) / 2000)
+    name = row < 25 && column < 40 ? "w" (40 * row + column) : "(elsewhere)"
+    status = statuses[1 + int(3 * rand()) % 3]
+    printf "%d,%s,2026-07-%02d,%s,%s\n",
+      tag, position(y, x + zigzag(y)), 1 + tag % 31, status, name > "list.csv"
+    of[name, status]++
+    of["(total)", status]++
+  }
+
+  print "area,planted,survived,died,unchecked,survival" > "report.csv"
+  for (area = 0; area < 1000; area++) report("w" area)
+  report("(elsewhere)")
+  report("(total)")
+}'
+
+"$PROGRAM" db init
+"$PROGRAM" db load list.csv
+"$PROGRAM" db survey list.csv
+
+timeout 60 "$PROGRAM" db report areas.csv > found
+cmp found report.csv
+timeout 60 "$PROGRAM" db list areas.csv > found
+cmp found list.csv
+for name in w517 '(elsewhere)'; do
+  timeout 60 "$PROGRAM" db list areas.csv --area "$name" --status died > found
+  grep -e '^tag,' -e ",died,$name\$" list.csv | cmp found -
+done
