@@ -1,10 +1,16 @@
 // One straight edge of an outline. All of the arithmetic is in whole numbers, so it's exact.
+import ./holding
 import ./space { Bounds, Latitude, Longitude, Point }
 
 pub data Corner { latitude: Latitude, longitude: Longitude }
 pub data Edge { south: Corner, north: Corner } where south.latitude <= north.latitude
 
 pub fn Edge.between(a: Corner, b: Corner) -> Edge {
+  claim every point: Point { result.has(point) == holding.is_between(a, b, point) }
+  claim every point: Point {
+    result.is_crossed_from(point) == holding.passes_east(a, b, point)
+  }
+
   if a.latitude <= b.latitude { Edge { south: a, north: b } } else { Edge { south: b, north: a } }
 }
 
@@ -15,6 +21,8 @@ fn Edge.east(self) -> Longitude { max(@south.longitude, @north.longitude) }
 // Positive to the west of the edge's line, zero on it, and negative to the east. It's twice the
 // area of a triangle on the map, so it fits in an Int.
 fn Edge.side(self, latitude: Latitude, longitude: Longitude) -> Int {
+  claim never panics
+
   (@north.longitude - @south.longitude) * (latitude - @south.latitude)
     - (@north.latitude - @south.latitude) * (longitude - @south.longitude)
 }
@@ -38,6 +46,14 @@ pub type Bearing =
   | near
 
 pub fn Edge.bearing(self, box: Bounds) -> Bearing {
+  claim every point: Point {
+    if box.has(point) and result is not :near {
+      not @has(point)
+        and @is_crossed_from(point)
+          == (result is :ahead and @south.latitude <= point.latitude < @north.latitude)
+    }
+  }
+
   Bounds { low, high } = box
   if @north.latitude < low.latitude or @south.latitude > high.latitude { return :clear }
   if @east() < low.longitude { return :clear }

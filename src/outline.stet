@@ -1,5 +1,6 @@
 // The positions that one area holds.
 import ./edge { Corner, Edge }
+import ./holding
 import ./space { Bounds, Latitude, Point }
 
 // The last corner joins the first.
@@ -14,10 +15,34 @@ pub type Outline {
 }
 
 pub fn Outline.new(rings: [Ring]) -> Outline {
-  Outline { edges: rings.flat_map(ring => edges_of(ring)) }
+  claim every point: Point { result.holds(point) == holding.holds(rings, point) }
+
+  var edges = List<Edge>()
+  for at, ring in rings {
+    invariant every point: Point {
+      edges.any(edge => edge.has(point)) == rings[..at].any(done => holding.is_on_ring(done, point))
+    }
+
+    invariant every point: Point {
+      edges.count(edge => edge.is_crossed_from(point))
+        == rings[..at].sum(done => holding.crossings(done, point))
+    }
+
+    edges.append(edges_of(ring))
+  }
+
+  Outline { edges }
 }
 
 fn edges_of(ring: [Corner]) -> List<Edge> {
+  claim every point: Point {
+    result.any(edge => edge.has(point)) == holding.is_on_ring(ring, point)
+  }
+
+  claim every point: Point {
+    result.count(edge => edge.is_crossed_from(point)) == holding.crossings(ring, point)
+  }
+
   List.filled_by(ring.size, at => Edge.between(ring[at], ring[(at + 1) % ring.size]))
 }
 
@@ -33,11 +58,51 @@ pub fn Outline.uniform_answer(self) -> Bool? {
   if @edges.is_empty() and @ends.is_empty() { @is_inverted } else { none }
 }
 
+spec fn is_odd_crossing(edges: [Edge], point: Point) -> Bool {
+  edges.count(edge => edge.is_crossed_from(point)) % 2 == 1
+}
+
+spec fn is_odd_north(ends: [Latitude], point: Point) -> Bool {
+  ends.count(end => end > point.latitude) % 2 == 1
+}
+
+// Whether the point's ray crosses an odd number of the edges that weren't kept.
+spec fn Outline.is_flipped(self, point: Point) -> Bool {
+  is_odd_north(@ends, point) != @is_inverted
+}
+
 // A smaller outline that holds the same points of the box.
 pub fn Outline.within(self, box: Bounds) -> Outline {
+  claim every point: Point {
+    if box.has(point) { result.holds(point) == @holds(point) }
+  }
+
   var narrow = Outline { edges: [], is_inverted: @is_inverted }
-  for end in @ends { narrow.add_end(end, box) }
-  for edge in @edges {
+  for at, end in @ends {
+    invariant narrow.edges.is_empty()
+    invariant every point: Point {
+      if box.has(point) {
+        narrow.is_flipped(point) == (is_odd_north(@ends[..at], point) != @is_inverted)
+      }
+    }
+
+    narrow.add_end(end, box)
+  }
+
+  for at, edge in @edges {
+    invariant every point: Point {
+      if box.has(point) {
+        narrow.edges.any(kept => kept.has(point)) == @edges[..at].any(done => done.has(point))
+      }
+    }
+
+    invariant every point: Point {
+      if box.has(point) {
+        (is_odd_crossing(narrow.edges, point) != narrow.is_flipped(point))
+          == (is_odd_crossing(@edges[..at], point) != @is_flipped(point))
+      }
+    }
+
     match edge.bearing(box) {
       :clear => {}
       :ahead => {
@@ -54,6 +119,13 @@ pub fn Outline.within(self, box: Bounds) -> Outline {
 }
 
 fn Outline.add_end(edit self, end: Latitude, box: Bounds) {
+  claim @edges == old @edges
+  claim every point: Point {
+    if box.has(point) {
+      @is_flipped(point) == ((old self).is_flipped(point) != (end > point.latitude))
+    }
+  }
+
   if end > box.high.latitude {
     @is_inverted = not @is_inverted
   } else if end > box.low.latitude {
@@ -62,8 +134,15 @@ fn Outline.add_end(edit self, end: Latitude, box: Bounds) {
 }
 
 fn without_pairs(ends: [Latitude]) -> List<Latitude> {
+  claim every point: Point { is_odd_north(result, point) == is_odd_north(ends, point) }
+
   var unpaired = List<Latitude>()
-  for end in ends.sorted() {
+  sorted = ends.sorted()
+  for at, end in sorted {
+    invariant every point: Point {
+      is_odd_north(unpaired, point) == is_odd_north(sorted[..at], point)
+    }
+
     if unpaired.last() == end { _ = unpaired.pop() } else { unpaired.push(end) }
   }
 
