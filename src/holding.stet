@@ -1,7 +1,17 @@
 // What it means for an area to hold a position. Only claims use this, and none of it is compiled.
+import ./atlas { Area }
 import ./edge { Corner }
 import ./outline { Ring }
 import ./space { Point }
+
+// The first area that holds the point, or else the row after the last area's.
+pub spec fn row_of(areas: [Area], point: Point) -> Int {
+  opaque
+
+  claim 0 <= result <= areas.size
+
+  areas.find_where(area => holds(area.rings, point)) else areas.size
+}
 
 // The point is on an edge, or a ray from it crosses the edges an odd number of times.
 pub spec fn holds(rings: [Ring], point: Point) -> Bool {

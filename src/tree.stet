@@ -45,7 +45,7 @@ pub fn Tree.for_each_box<E>(self, pages: PageFile, visit: fn(Tree) fails E) {
 }
 
 // Each page that has been read is the one that `saved` has in that place.
-spec fn was_read_from(saved: Nodes) -> Bool {
+pub spec fn was_read_from(saved: Nodes) -> Bool {
   (every read_leaf(_, link) returned page {
     saved.get(link.page) is some(:leaf(its)) and its == page
   })
