@@ -64,7 +64,9 @@ pub fn Atlas.may_give(self, row: Size) -> Bool {
 // A smaller atlas that gives each point of the box the same row.
 pub fn Atlas.within(self, box: Bounds) -> Atlas {
   claim identical(result.areas, @areas)
-  claim if @is_true_in(box) { result.is_true_in(box) }
+  claim every point: Point {
+    if box.has(point) { result.row_of(point) == @row_of(point) }
+  }
 
   var contenders = List<Contender>()
   for at, contender in @contenders {

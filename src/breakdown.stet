@@ -1,6 +1,7 @@
 // Counts a period's seedlings by area, and finds where each area's are.
 import ./atlas { Area, Atlas }
 import ./branch
+import ./holding
 import ./leaf { Leaf }
 import ./page_file { PageFile }
 import ./row_census { Figure }
@@ -187,6 +188,32 @@ pub fn points_of(
   period: Bounds,
   row: Size,
 ) -> List<Point> {
+  proved require wider.is_true_in(top.root.bounds)
+
+  // It misses no point where the row has a seedling.
+  claim every saved: Nodes {
+    every point: Point {
+      if succeeds
+          and is_trusted(top, saved)
+          and period.has(point)
+          and holding.row_of(wider.areas, point) == row
+          and row_census.is_planted(saved, top.root.page, top.level, point) {
+        result.has(point)
+      }
+    }
+  }
+
+  prove every saved: Nodes {
+    every point: Point {
+      if is_sound_link(saved, top.root, top.level)
+          and row_census.is_planted(saved, top.root.page, top.level, point) {
+        top.root.bounds.has(point)
+      }
+    }
+  } by {
+    row_census.is_planted_in_box(saved, top.root, top.level, point)
+  }
+
   if not period.overlaps(top.root.bounds) { return [] }
   map = wider.within(top.root.bounds)
   if not map.may_give(row) { return [] }
@@ -195,8 +222,23 @@ pub fn points_of(
     return in_leaf.filter(point => period.has(point) and map.row_of(point) == row)
   }
 
+  page = read_branch(pages, top.root)
   var points = List<Point>()
-  for child in read_branch(pages, top.root).children {
+  for at, child in page.children {
+    invariant every saved: Nodes {
+      every point: Point {
+        if is_trusted(top, saved)
+            and period.has(point)
+            and holding.row_of(wider.areas, point) == row
+            and page.children[..at].any(
+              done => row_census.is_planted(saved, done.page, top.level - 1, point)
+            ) {
+          points.has(point)
+        }
+      }
+    }
+
+    proof branch.encloses_child(page, child)
     points.append(points_of(Tree { root: child, level: top.level - 1 }, pages, map, period, row))
   }
 

@@ -98,3 +98,29 @@ pub proof fn box_decides(
     }
   }
 }
+
+// Whether some leaf below the page has seedlings at the point.
+pub spec fn is_planted(nodes: Nodes, page: Size, level: Int, point: Point) -> Bool {
+  decreases max(level, 0)
+
+  match nodes.get(page) {
+    some(:leaf(contents)) => contents.spots.any(spot => spot.point == point)
+    some(:branch(contents, _)) if level > 0 =>
+      contents.children.any(child => is_planted(nodes, child.page, level - 1, point))
+    else => false
+  }
+}
+
+pub proof fn is_planted_in_box(nodes: Nodes, link: Link, level: Int, point: Point) {
+  require is_sound_link(nodes, link, level)
+  decreases max(level, 0)
+  claim if is_planted(nodes, link.page, level, point) { link.bounds.has(point) }
+
+  if nodes.get(link.page) is some(:branch(contents, _)) {
+    prove every child in contents.children {
+      if is_planted(nodes, child.page, level - 1, point) { link.bounds.has(point) }
+    } by {
+      is_planted_in_box(nodes, child, level - 1, point)
+    }
+  }
+}
