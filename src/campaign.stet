@@ -154,6 +154,16 @@ pub fn change<E>(folder: Path, work: fn(edit Change) fails E) {
     }
   }
 
+  // And it names the new index.
+  claim if succeeds {
+    any update_index(_, _, _) returned root {
+      (any read_header(_) returned found { found.index == root })
+        or any PageFile.write<Header>(_, page, header) returned _ {
+          page == 0 and header.index == root
+        }
+    }
+  }
+
   opened = PageFile.open_to_write(folder)
   before = read_header(opened)
   var draft = Change {
@@ -231,6 +241,11 @@ pub fn Change.plant(edit self, tag: Tag, point: Point) -> Bool {
 
   claim if succeeds and result {
     Register.put(seedling: Seedling { tag, point, status: :unchecked }) returned _
+  }
+
+  // The index is given each new seedling, once.
+  claim if succeeds {
+    @planted == if result { old @planted + [place_index.Entry(point, tag)] } else { old @planted }
   }
 
   if @register.find(@pages, tag) is some(known) {

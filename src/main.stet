@@ -145,6 +145,9 @@ fn record_sheet(folder: Path, kind: sheets.Kind, file: Path) {
 }
 
 fn print_report(folder: Path, file: Path, asked: Period) {
+  claim never uses files except [files.read, io.lock, io.open_to_write]
+  claim if fails { Console.print never called }
+
   period = whole_globe(asked.from, asked.to)
   areas = area_sheet.read(io.read(file))
   counted = Snapshot.open(folder).count_by_area(areas, period)
@@ -157,6 +160,9 @@ fn print_report(folder: Path, file: Path, asked: Period) {
 }
 
 fn print_list(folder: Path, file: Path, asked: Selection) {
+  claim never uses files except [files.read, io.lock, io.open_to_write]
+  claim if fails { Console.print never called }
+
   var filter = Filter { period: whole_globe(asked.from, asked.to), status: asked.status }
   areas = area_sheet.read(io.read(file))
   names = atlas.row_names(areas)

@@ -476,3 +476,15 @@ test "a report or a list that meets a damaged page prints nothing" with scenario
     expect refusals > 4
   })
 }
+
+test "a report or a list sees all of a load or none of it" with scenarios {
+  set_time_limit(120s)
+  command = each("db report areas", "db list areas --area '(elsewhere)'")
+  scenarios.run(main, autostart: false, () => {
+    scenarios.write_file("road", road_sheet(1, 100))
+    scenarios.write_file("more", road_sheet(101, 102))
+    scenarios.write_file("areas", roadside)
+    for step in ["init --capacity 8", "load road"] { _ = output_of(step) }
+    check_concurrent("db load more", command, reads: ["db check"])
+  })
+}

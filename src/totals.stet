@@ -12,6 +12,12 @@ pub fn Totals.planted(self) -> Int { @unchecked + @survived + @died }
 
 // How many in a thousand of those that were checked survived.
 pub fn Totals.survival_per_mille(self) -> Int? {
+  spec checked = @survived + @died
+  claim (result is none) == (checked == 0)
+  claim if result is some(rate) {
+    0 <= rate <= 1000 and (2 * rate - 1) * checked <= 2000 * @survived < (2 * rate + 1) * checked
+  }
+
   @survived.mul_div(1000, @survived + @died, :half_up)
 }
 
