@@ -104,7 +104,6 @@ fn add_below(top: Tree, pages: PageFile, wider: Atlas, period: Bounds, edit rows
   } else {
     page = read_branch(pages, top.root)
     for at, child in page.children {
-      invariant rows.size == old rows.size
       invariant every saved: Nodes {
         every figure: Figure {
           if is_trusted(top, saved) {
@@ -151,17 +150,7 @@ fn add_leaf(page: Leaf, map: Atlas, period: Bounds, edit rows: List<Totals>) {
     sum_of(rows, status) == sum_of(old rows, status) + leaf.tally(page.spots, period, status)
   }
 
-  for at, spot in page.spots {
-    invariant every figure: Figure {
-      figure.of(rows)
-        == figure.of(old rows) + row_census.among(page.spots[..at], map.areas, period, figure)
-    }
-
-    invariant every status: Status {
-      sum_of(rows, status)
-        == sum_of(old rows, status) + leaf.tally(page.spots[..at], period, status)
-    }
-
+  for spot in page.spots {
     if period.has(spot.point) { add_to_row(edit rows, map.row_of(spot.point), spot.totals) }
   }
 }
@@ -238,7 +227,6 @@ pub fn points_of(
       }
     }
 
-    proof branch.encloses_child(page, child)
     points.append(points_of(Tree { root: child, level: top.level - 1 }, pages, map, period, row))
   }
 

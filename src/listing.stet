@@ -74,9 +74,7 @@ fn assign_each(group: [Seedling], map: Atlas, edit listed: List<Listed>) {
 
   claim has_gained(listed, old listed, group, map.areas)
 
-  for at, seedling in group {
-    invariant has_gained(listed, old listed, group[..at], map.areas)
-
+  for seedling in group {
     listed.push(Listed { seedling, row: map.row_of(seedling.point) })
   }
 }

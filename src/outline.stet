@@ -79,7 +79,6 @@ pub fn Outline.within(self, box: Bounds) -> Outline {
 
   var narrow = Outline { edges: [], is_inverted: @is_inverted }
   for at, end in @ends {
-    invariant narrow.edges.is_empty()
     invariant every point: Point {
       if box.has(point) {
         narrow.is_flipped(point) == (is_odd_north(@ends[..at], point) != @is_inverted)

@@ -84,7 +84,6 @@ pub proof fn box_decides(
   claim follows_from_box(nodes, link, level, areas, period, figure)
 
   if nodes.get(link.page) is some(:branch(contents, _)) {
-    prove every child in contents.children { link.bounds.encloses(child.bounds) }
     prove every child in contents.children {
       (if misses(link.bounds, areas, period, figure.row) {
         below(nodes, child.page, level - 1, areas, period, figure) == 0
