@@ -6,6 +6,10 @@
   they may. The index takes some disk and some of a load's time, and later pages get other numbers
   in `boxes` and `cascades`. `list` only reads, so on a campaign that was saved without an index it
   reads the whole register, until any `plant`, `mark`, `load` or `survey` has run, even a repeat.
+- **May a report on a small site for a period read as much as `count` does?** `(elsewhere)` and
+  `(total)` need the whole period's count. If seedlings were loaded day by day, that takes most or
+  all of the tree, which is half of the file or more, and about 0.1 s for a million. It's assumed
+  so. Saving totals by day would avoid it, but every planting and mark would have to keep them.
 
 ## Rules that must always hold
 1. Child boxes cover their parent exactly, with no overlap.
@@ -39,6 +43,8 @@ Rules 5 and 6 stop where nothing in the file can tell:
   older copy of it can pass for it, and only `check` may notice. No such campaign is in use.
 
 ## Other rules
+- If no cut leaves both halves within two thirds of a page's entries, only the closest qualify. A
+  box that's cut counts in both halves.
 - A branch considers every cut along a child's edge. If several balanced cuts force equally few
   splits, the evenest wins.
 - A leaf considers the evenest cut on each axis. Among the balanced ones, the axes take turns.
@@ -50,6 +56,8 @@ Rules 5 and 6 stop where nothing in the file can tell:
 - A ring whose corners are all in one line is accepted, and holds just its edges.
 - A sheet of outlines is refused for its first bad row, or else for its first ring that's too short.
 - In a name, a line break is a CR or an LF. Spaces count, so a name of only spaces isn't empty.
+- If a damaged page of the register stops the index from being made, the command says so on standard
+  error, and does its own work all the same.
 - If a survey names a seedling twice, its last row wins. Each row that changes its status counts as
   recorded, even when the survey is repeated.
 - A sheet's spare columns needn't be UTF-8, but no two columns may have the same name.

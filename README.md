@@ -1,8 +1,8 @@
 # Seedling Counts by Area
 
 A storage engine for a planting campaign, and a command that drives it. Record each seedling's
-position and planting day, mark whether it survived, and get the counts for any rectangle and
-period. It's written in Stet.
+position and planting day, mark whether it survived, and get the counts for any rectangle or
+named outline, and any period. It's written in Stet.
 
 ## Running it
 
@@ -21,6 +21,17 @@ period. It's written in Stet.
     ./seedlings entoto count --south 9 --north 9.1 --west 38.7 --east 38.8 --to 2026-07-31
     # 2 planted, 1 survived, 1 died, 0 unchecked
 
+    printf '%s\n' area,latitude,longitude Entoto,9,38.7 Entoto,9.2,38.75 Entoto,9,38.9 > areas.csv
+    ./seedlings entoto report areas.csv
+    # area,planted,survived,died,unchecked,survival
+    # Entoto,2,1,1,0,50.0
+    # (elsewhere),1,1,0,0,100.0
+    # (total),3,2,1,0,66.7
+
+    ./seedlings entoto list areas.csv --area Entoto --status died
+    # tag,latitude,longitude,day,status,area
+    # 2,9.0875,38.7641,2026-07-17,died,Entoto
+
 | `seedlings DIR` … | |
 |-|-|
 | `init [--capacity N]` | Starts a campaign. With a capacity as low as 8, you can soon see cascades. |
@@ -28,34 +39,56 @@ period. It's written in Stet.
 | `mark TAG STATUS` | Marks it `survived`, `died` or `unchecked`, in place of any earlier mark. |
 | `load FILE`, `survey FILE` | Plant or mark all of a CSV file's rows, or none. Spare columns are ignored. |
 | `count` | Takes any of `--south --north --west --east --from --to`. Edges are included. |
+| `report FILE` | Counts by the outlines in a CSV file. Takes `--from` and `--to`. |
+| `list FILE` | Prints those seedlings by tag, as a sheet. Also takes `--area` and `--status`. |
 | `show TAG` | Prints one seedling. |
 | `boxes`, `cascades` | Print the tree with its totals, and each split with those that it forced. |
-| `check` | Reads every page, and compares the totals with every seedling. |
+| `check` | Reads every page, and compares the totals and the index with every seedling. |
 
 Degrees have up to seven decimal places, and days are Gregorian. Every command is safe to repeat.
 The exit code is 1 for a refused tag or sheet, 2 for a wrong argument, 3 for a failed file operation
 and 4 for damaged data. After a 3, the change may or may not have been saved, so run it again. If
 the output can't be written, the code is 101, or 141 for a closed pipe, and any change stays saved.
 
+A sheet of outlines has a row for each corner, with `area`, `latitude`, `longitude` and, for holes
+or separate parts, `ring`. Rows with the same area and ring are joined in order by straight edges,
+the last to the first, and need three different corners. An area holds its edges, and any position
+from which a ray crosses them an odd number of times. A seedling belongs to the first area that
+holds it, or else to `(elsewhere)`. Survival is the percentage of the checked that survived, with
+halves rounded up. Names are any UTF-8 but `(elsewhere)` and `(total)`, and are matched exactly.
+Write `--area=NAME` if one starts with a dash.
+
 ## How it works
 
-`DIR/pages` holds checksummed pages of 4 KB: the K-D-B tree, a register of seedlings by tag, and the
-history of splits. A full page is cut in two, which may overfill its parent, and which splits every
-box below that the cut goes through. Of the cuts that leave neither half over two thirds of the
-entries, or else come closest to that, the engine takes one that forces the fewest splits. A command
-saves all of its changed pages in `DIR/journal` before it overwrites any, so a kill can't leave half
-a cascade. Never delete that file: the next command that writes finishes its work and removes it.
+`DIR/pages` holds checksummed pages of 4 KB: the K-D-B tree, a register of seedlings by tag, an
+index of tags by position, and the history of splits. A full page is cut in two, which may overfill
+its parent, and which splits every box below that the cut goes through. Of the cuts that leave
+neither half over two thirds of the entries, or else come closest to that, the engine takes one that
+forces the fewest splits. A command saves all of its changed pages in `DIR/journal` before it
+overwrites any, so a kill can't leave half a cascade. Never delete that file: the next command that
+writes finishes its work and removes it.
 
 Each page has a version, the number of the change that last wrote it, and whatever points to the
-page names that too. A campaign from before pages had versions still opens, but once it has been
+page names that too. A campaign from before versions or the index still opens, but once it has been
 changed, the older program reports it as damaged.
 
-To read the code, start at src/campaign.stet, and then src/tree_editor.stet for the cascade.
-`stet doc src/tree_editor.stet --code` prints that without its proofs.
+A report narrows the outlines to each box on its way down the tree, and uses a box's totals once no
+border goes through it. `list --area` finds the area's positions in the same way, and then their
+tags in the index. A campaign gets that from the first command that writes once it has 64 pages.
+Until then, and without `--area`, `list` reads the whole register.
 
-A million seedlings take about 2 s to load, and 150 MB of disk, or 370 MB if they all lie along one
+To read the code, start at src/campaign.stet, and then src/tree_editor.stet for the cascade.
+`stet doc src/tree_editor.stet --code` prints that without its proofs. For outlines, start at
+src/breakdown.stet and src/listing.stet.
+
+A million seedlings take about 2 s to load, and 175 MB of disk, or 395 MB if they all lie along one
 diagonal line. A wide count then takes about 30 ms. A sheet is held in memory until it's saved, at
-300 MB for a million rows, and `check` needs 65 MB for a million seedlings.
+350 MB for a million rows. For a million seedlings, `check` needs 80 MB and `list` 200 MB.
+
+With 1,000 areas of 500 corners, `report` and `list` each take about a second. A report took up to
+11 s on seedlings loaded from south to north, and 54 s when every edge spanned the whole campaign.
+For a site of 300 seedlings, each reads about 2 MB or less, but a report for a period also reads
+what `count` does for it (see NOTES.md).
 
 ## What's proved, and what's only tested
 
@@ -73,12 +106,21 @@ out a panic or a false report of damage.
 - A planting or a mark is skipped only if the register says that it has it already. Otherwise it's
   given to both the tree and the register.
 - In a sound tree, a count matches checking every seedling in the leaves.
+- In a sound tree, each row of a report matches checking every seedling in the leaves against the
+  outlines, by exact arithmetic and a ray due east (src/holding.stet). The rows add up to the total,
+  which is the period's count. Survival is rounded to the nearest tenth, halves up.
+- Of the seedlings that a list fetches, it keeps just those of its period, area and status, each as
+  often as it was fetched, in the order of their tags. It gives each its area by the report's rule.
+  In a sound tree, the search for an area's positions misses none. The rest of fetching is only
+  tested.
+- `report` and `list` write to no file, and print nothing on standard output if they fail.
 - In a sound tree, each candidate cut's figures are true: the entries on each side, and the pages
   below that it goes through. A full page always has a cut that leaves both halves smaller. The
   chosen cut does that and is balanced, and no balanced candidate forces fewer splits. Making it
   forces exactly as many splits, and leaves as many entries in each half, as its figures said.
 - A change hands the commit each page of the tree and the register that it altered, under a header
-  that names the new tree, register and history. No command saves a cascade that failed partway.
+  that names the new tree, register, index and history. No command saves a cascade that failed
+  partway.
 - A commit that succeeds has saved the whole change in its journal, written each of its pages in the
   right place and nothing else, synced them, and only then removed the journal. Apart from `init`,
   no command writes in any other way.
@@ -87,18 +129,21 @@ out a panic or a false report of damage.
 
 **Checked on every read:** a page's checksum, that it's the version that its parent names, and that
 a page of the tree has the box and the totals that its parent gives it. So a page that has gone back
-to an older version is refused, whether it's in the tree, the register or the history. An old header
-is caught by the root that it names. A journal has to fit the header and the file's length, and may
-replace no page of a later change. Only `check` reads every page, and compares the tree with the
-register. NOTES.md says what can't be noticed.
+to an older version is refused, whatever its kind. An old header is caught by the root or the length
+that it names. A journal has to fit the header and the file's length, and may replace no page of a
+later change. Only `check` reads every page, and compares the tree and the index with the register.
+NOTES.md says what can't be noticed.
 
 **Only tested**
 - That a saved tree reads back as it was, which is what carries the proofs from one command to the
   next, and that each link names the right version.
 - That the register finds each tag, and so that no seedling is planted twice. It's only proved that
   a tag which it finds isn't planted again.
-- That arguments and sheets are read rightly, and that counts and the history are printed rightly.
-  These are compared with plain lists, and with awk on a million seedlings.
+- That the register and the index give a list each of its seedlings once, and so that it names
+  exactly those that a report counts.
+- That a ray in another direction gives the same areas, and that a small site takes few pages.
+- That arguments and sheets are read rightly, and that counts, reports, lists and the history are
+  printed rightly. These are compared with plain lists, and with awk on a million seedlings.
 - That on an upper page, no plane outside the candidates would have been a better cut.
 - That every page that overflows is split, and every split is in the history.
 - That a full page fits in 4 KB.
