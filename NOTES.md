@@ -1,15 +1,12 @@
 # Notes
 
 ## Open questions
-- **May the commands that write keep an index for `list --area`?** The tree has no tags, so nothing
-  that was saved could name a site's seedlings without reading the whole register. It's assumed that
-  they may. The index takes some disk and some of a load's time, and later pages get other numbers
-  in `boxes` and `cascades`. `list` only reads, so on a campaign that was saved without an index it
-  reads the whole register, until any `plant`, `mark`, `load` or `survey` has run, even a repeat.
-- **May a report on a small site for a period read as much as `count` does?** `(elsewhere)` and
-  `(total)` need the whole period's count. If seedlings were loaded day by day, that takes most or
-  all of the tree, which is half of the file or more, and about 0.1 s for a million. It's assumed
-  so. Saving totals by day would avoid it, but every planting and mark would have to keep them.
+- **May a freed tag be planted at the very position and day of the seedling that had it?** A retag
+  frees the old tag for another seedling. But loading the original sheet again would then count the
+  retagged one twice, against rule 5, and for good, since none can be removed. Nothing tells that
+  from a neighbor with the same position and day. It's assumed that rule 5 comes first, so `plant`
+  and `load` refuse just that planting, with exit code 1. A real neighbor can be planted under a
+  spare tag, and then retagged.
 
 ## Rules that must always hold
 1. Child boxes cover their parent exactly, with no overlap.
@@ -28,6 +25,8 @@
    each once.
 10. `report` and `list` only read. If they meet a refusal or a damaged page, they print nothing on
     standard output.
+11. A retagged seedling keeps its position, day and status, and no other seedling changes.
+12. A retag changes no figure of any `count` or `report`.
 
 Rules 5 and 6 stop where nothing in the file can tell:
 - Damage is noticed when a page is read. A command that doesn't need that page answers rightly.
@@ -52,6 +51,10 @@ Rules 5 and 6 stop where nothing in the file can tell:
 - Any position on the globe and any day, even a future one, is accepted. An area can't cross the
   180th meridian, and a range that runs backward is refused.
 - A seedling's position and day can't be corrected, and it can't be removed.
+- A retag that has succeeded is refused if it's repeated, since no seedling has the old tag.
+- `cascades` prints each tag as it was when the split happened.
+- Giving a seedling the tag that it has only reads, so it doesn't make a missing index. Any other
+  retag that succeeds does, like any `plant`, `mark`, `load` or `survey`, even a repeat.
 - A ring's label is compared byte for byte, needn't be UTF-8, and may be empty.
 - A ring whose corners are all in one line is accepted, and holds just its edges.
 - A sheet of outlines is refused for its first bad row, or else for its first ring that's too short.
@@ -66,4 +69,4 @@ Rules 5 and 6 stop where nothing in the file can tell:
   includes a `boxes` whose output nobody is reading.
 - A journal is refused if it would replace a page whose version is later by less than 2^31. It does
   replace a page that's damaged, or that the disk can't read.
-- Pages are never merged or freed, so a forced split may leave an empty leaf for good.
+- Pages are never merged or freed, so a forced split or a retag may leave an empty page for good.
