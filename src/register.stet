@@ -107,6 +107,27 @@ fn Register.put_below(
   Section { first, page: new_page, version }
 }
 
+// Some seedling has to have the tag. Its page keeps its range of tags, even if it's left empty.
+pub fn Register.remove(edit self, pages: PageFile, tag: Tag) {
+  var address = @root
+  @root.version = pages.next_version()
+  loop {
+    @load(pages, address)
+    match edit @nodes.change(address.page) {
+      :directory(sections) => {
+        at = section_of(sections, tag)
+        address = sections[at].address()
+        sections[at].version = pages.next_version()
+      }
+      :seedlings(seedlings) => {
+        at = seedlings.find_where(its => its.tag == tag) else panic("the caller found this tag")
+        _ = seedlings.remove(at)
+        return
+      }
+    }
+  }
+}
+
 fn Node.entry_count(self) -> Size {
   match self {
     :seedlings(seedlings) => seedlings.size

@@ -41,6 +41,30 @@ test "the register agrees with a Map" {
   if order == :rising { expect pages.page_count() == 75 + 10 + 2 + 1 }
 }
 
+test "a removed tag is gone, and can be put back, even on a page that was emptied" (seed: u64) {
+  var pages = new_pages(), rng = random.new(seed)
+  var tags = Register(pages.first, 8), model = Map<Int, Seedling>()
+  for round in 0..12 {
+    first = rng.below(100)
+    for tag in first..first + rng.below(80) {
+      expect tags.find(pages, tag) == model.get(tag)
+      if model.swap_remove(tag) is none {
+        model[tag] = Seedling { tag, point: point(round, 0, 0), status: :died }
+        tags.put(edit pages, model[tag])
+      } else {
+        tags.remove(pages, tag)
+      }
+    }
+
+    root = tags.finish(edit pages)
+    pages.commit()
+    var listed = List<Seedling>()
+    for_each(pages, root, seedling => listed.push(seedling))
+    expect listed == model.values().sorted_by(seedling => seedling.tag)
+    tags = Register(root, 8)
+  }
+}
+
 test "a full page of the largest numbers fits" {
   seedling = Seedling { tag: Int.max_value(), point: everywhere.high, status: :unchecked }
   section = Section { first: Int.max_value(), page: 1 << 56, version: u32.max_value() }
