@@ -162,6 +162,31 @@ fn Node.span(self) -> (Place, Place) {
   }
 }
 
+// Gives the entry a new tag. Returns the page's new address, or none if the entry isn't under it.
+pub fn retag(edit pages: PageFile, address: Address, entry: Entry, new_tag: Tag) -> Address? {
+  var contents = pages.read<Node>(address)
+  match edit contents {
+    :entries(entries) => {
+      at = try entries.find(entry)
+      entries[at].tag = new_tag
+    }
+    :directory(sections) => {
+      var changed: Address? = none
+      for edit section in sections {
+        if changed is none and section.first <= entry.place <= section.last {
+          changed = retag(edit pages, section.address(), entry, new_tag)
+          if changed is some(child) { section.version = child.version }
+        }
+      }
+
+      if changed is none { return none }
+    }
+  }
+
+  pages.write(address.page, contents)
+  Address { page: address.page, version: pages.next_version() }
+}
+
 // The tags of the seedlings that stand where any of these points does, whatever their days.
 pub fn tags_at(pages: PageFile, root: Address, points: [Point]) -> List<Tag> {
   var tags = List<Tag>()

@@ -32,6 +32,25 @@ test "the index agrees with a plain list" (seed: u64) {
   }
 }
 
+test "a retag changes just its own entry, even where one place fills many pages" (seed: u64) {
+  page_file.create("db", [[0]])
+  var pages = PageFile.open_to_write("db"), rng = random.new(seed)
+  places = 1 + rng.below(5).pow(3)
+  var model = List.filled_by(100, tag => Entry { place: rng.below(places), tag })
+  var root = add(edit pages, none, model, 8) else panic("there are entries")
+  for new_tag in 100..120 {
+    pages.commit()
+    at = rng.below(model.size)
+    root = retag(edit pages, root, model[at], new_tag) else panic("the entry is there")
+    expect retag(edit pages, root, model[at], new_tag) is none
+    model[at].tag = new_tag
+  }
+
+  var entries = List<Entry>()
+  for_each(pages, root, entry => entries.push(entry))
+  expect entries == model.sorted_by(entry => entry.place)
+}
+
 test "points share a place just if they share a position" (a: Point, b: Point) {
   expect place_of(a) == place_of(Point { ..a, day: b.day })
   expect (place_of(a) == place_of(b)) == (a == Point { ..b, day: a.day })
