@@ -6,7 +6,7 @@ import ./history
 import ./listing { Filter, Listed }
 import ./page_file { Address, Capacity, Damaged, PageFile, Version }
 import ./place_index
-import ./register { Register, Seedling, Tag }
+import ./register { Register, Retag, Seedling, Tag }
 import ./reshaping { Event }
 import ./soundness { Nodes }
 import ./space { Bounds, Point }
@@ -120,6 +120,7 @@ pub type Change {
   register: Register,
   splits: List<history.Entry> = [],
   planted: List<place_index.Entry> = [],
+  retagged: List<Retag> = [],
 }
 
 // Saves all that `work` does, or nothing if it fails.
@@ -156,7 +157,7 @@ pub fn change<E>(folder: Path, work: fn(edit Change) fails E) {
 
   // And it names the new index.
   claim if succeeds {
-    any update_index(_, _, _) returned root {
+    any update_index(_, _, _, _) returned root {
       (any read_header(_) returned found { found.index == root })
         or any PageFile.write<Header>(_, page, header) returned _ {
           page == 0 and header.index == root
@@ -175,7 +176,7 @@ pub fn change<E>(folder: Path, work: fn(edit Change) fails E) {
   work(edit draft)
 
   var pages = take draft.pages
-  index = update_index(edit pages, before, take draft.planted)
+  index = update_index(edit pages, before, take draft.planted, draft.retagged)
   grown = (take draft.tree).finish(edit pages)
   tags = (take draft.register).finish(edit pages)
   splits = history.append(edit pages, before.history(), draft.splits)
@@ -199,6 +200,7 @@ fn update_index(
   edit pages: PageFile,
   before: Header,
   take added: List<place_index.Entry>,
+  retagged: [Retag],
 ) -> Address? {
   if before.index is none {
     if pages.page_count() < min_indexed_pages { return none }
@@ -211,7 +213,15 @@ fn update_index(
     }
   }
 
-  place_index.add(edit pages, before.index, added, before.capacity)
+  // An index that's made just now starts with the old tags too.
+  var root = try place_index.add(edit pages, before.index, added, before.capacity)
+  for its in retagged {
+    entry = place_index.Entry(its.point, its.old_tag)
+    root = place_index.retag(edit pages, root, entry, its.new_tag)
+      else fail place_index.Misindexed { tag: its.old_tag }
+  }
+
+  root
 }
 
 // If the tree was sound, it still is, and its seedlings differ by just this update.
@@ -288,6 +298,25 @@ pub fn Change.mark(edit self, tag: Tag, status: Status) -> Bool {
   if known.status == status { return false }
   @record(Seedling { ..known, status }, before: known.status)
   true
+}
+
+// Giving a seedling its own tag only reads, since even an empty change may make the index.
+pub fn retag(folder: Path, old_tag: Tag, new_tag: Tag) {
+  if old_tag == new_tag {
+    _ = Snapshot.open(folder).find(old_tag)
+  } else {
+    change(folder, (edit draft) => draft.retag(old_tag, new_tag))
+  }
+}
+
+fn Change.retag(edit self, old_tag: Tag, new_tag: Tag) {
+  require old_tag != new_tag
+
+  known = @register.find(@pages, old_tag) else fail Refusal.unknown_tag(old_tag)
+  if @register.find(@pages, new_tag) is some(other) { fail Refusal.tag_taken(other) }
+  @register.remove(@pages, old_tag)
+  @register.put(edit @pages, Seedling { ..known, tag: new_tag })
+  @retagged.push(Retag { point: known.point, old_tag, new_tag })
 }
 
 // A mark can split a page too, if that was saved when more children fitted on one.

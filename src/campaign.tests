@@ -2,6 +2,7 @@ import io
 import random
 import system { FakeDisk }
 import ./audit
+import ./plain_areas { plant_at_random, random_areas }
 import ./samples { cube, point, square }
 import ./space { everywhere }
 
@@ -9,15 +10,15 @@ with Fs, Disk, FileInfo, FileControl = FakeDisk.new()
 
 type Near = Int where 0 <= it <= 5
 type FewTags = Int where 0 <= it < 120
-type Step = plant(FewTags, Near, Near, Near) | mark(FewTags, Status)
+type Step = plant(FewTags, Near, Near, Near) | mark(FewTags, Status) | retag(FewTags, FewTags)
 
 fn take_step(step: Step) {
-  change("db", (edit draft) => {
-    _ = match step {
-      :plant(tag, latitude, longitude, day) => draft.plant(tag, point(latitude, longitude, day))
-      :mark(tag, status) => draft.mark(tag, status)
-    }
-  })
+  match step {
+    :plant(tag, latitude, longitude, day) =>
+      change("db", (edit draft) => _ = draft.plant(tag, point(latitude, longitude, day)))
+    :mark(tag, status) => change("db", (edit draft) => _ = draft.mark(tag, status))
+    :retag(old_tag, new_tag) => retag("db", old_tag, new_tag)
+  }
 }
 
 test "the campaign agrees with a plain list" (steps: List<Step>, low: Near, width: Near) {
@@ -42,7 +43,16 @@ test "the campaign agrees with a plain list" (steps: List<Step>, low: Near, widt
         take_step(step)
         model[tag].status = status
       }
-      :mark(_, _) => expect take_step(step) fails Refusal.unknown_tag(_)
+      :retag(old_tag, new_tag) if model.has(old_tag) => {
+        if new_tag != old_tag and model.has(new_tag) {
+          expect take_step(step) fails Refusal.tag_taken(_)
+        } else {
+          take_step(step)
+          seedling = model.swap_remove(old_tag) else panic("the model has it")
+          model[new_tag] = Seedling { ..seedling, tag: new_tag }
+        }
+      }
+      :mark(_, _) | :retag(_, _) => expect take_step(step) fails Refusal.unknown_tag(_)
     }
   }
 
@@ -316,7 +326,14 @@ fn forget_index() {
 test "any change indexes a campaign that was saved without an index, even a repeated one" {
   _ = grow_a_road()
   forget_index()
-  take_step(each(Step.plant(110, 1, 2, 3), Step.plant(1, 1, 1, 1), Step.mark(1, :unchecked)))
+  take_step(
+    each(
+      Step.plant(110, 1, 2, 3),
+      Step.plant(1, 1, 1, 1),
+      Step.mark(1, :unchecked),
+      Step.retag(1, 110),
+    )
+  )
   saved = Snapshot.open("db")
   expect saved.header.index is not none
   expect audit.check(saved).seedlings == saved.count(everywhere).planted()
@@ -331,4 +348,27 @@ test "damage that only indexing meets is reported, but doesn't stop the change" 
   saved = Snapshot.open("db")
   expect saved.header.index is none and saved.count(everywhere).planted() == 111
   expect saved.list([], Filter { period: everywhere, row: 0 }) fails Damaged.page(2)
+}
+
+// Tags are soon reused, and the smaller campaigns have no index.
+test "retags change nothing but their seedlings' tags" (seed: u64) {
+  var rng = random.new(seed)
+  (count, width) = (1 + rng.below(250), 2 + rng.below(20))
+  var model = plant_at_random(edit rng, count, width), free: List<Int> = [count, count + 1, 999]
+  areas = random_areas(edit rng, width)
+  figures = Snapshot.open("db").count_by_area(areas, everywhere)
+  for _ in 0..12 {
+    (at, spare) = (rng.below(count), rng.below(free.size))
+    retag("db", model[at].tag, free[spare])
+    free[spare] = replace(edit model[at].tag, free[spare])
+  }
+
+  model.sort_by(seedling => seedling.tag)
+  saved = Snapshot.open("db")
+  expect audit.check(saved).seedlings == count
+  expect saved.count_by_area(areas, everywhere) == figures
+  for row in 0..=areas.size {
+    expect saved.list(areas, Filter { period: everywhere, row }).map(its => its.seedling)
+      == model.filter(its => plain_areas.row_of(areas, its.point) == row)
+  }
 }

@@ -41,6 +41,8 @@ type Command =
   | plant(tag: Tag, latitude: Latitude, longitude: Longitude, day: time.Date)
   // say whether a seedling survived
   | mark(tag: Tag, status: Status)
+  // give a seedling another tag
+  | retag(old: Tag, new: Tag)
   // record all of a CSV file's seedlings: tag,latitude,longitude,day
   | load(file: cli.File)
   // mark all of a CSV file's seedlings: tag,status
@@ -199,6 +201,7 @@ fn run(folder: Path, command: Command) {
       campaign.change(folder, (edit draft) => _ = draft.plant(tag, point))
     }
     :mark(tag, status) => campaign.change(folder, (edit draft) => _ = draft.mark(tag, status))
+    :retag(old_tag, new_tag) => campaign.retag(folder, old_tag, new_tag)
     :load(file) => record_sheet(folder, :plantings, file.path())
     :survey(file) => record_sheet(folder, :survey, file.path())
     :show(tag) => Console.print(notation.seedling_text(Snapshot.open(folder).find(tag)))

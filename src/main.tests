@@ -488,3 +488,90 @@ test "a report or a list sees all of a load or none of it" with scenarios {
     check_concurrent("db load more", command, reads: ["db check"])
   })
 }
+
+const mistyped_sheet = """
+  tag,latitude,longitude,day
+  1016,9.0872,38.7636,2026-07-17
+  1071,9.0875,38.7641,2026-07-17
+  1018,9.0878,38.7646,2026-07-17
+  2000,11.5936,37.3908,2026-07-29
+
+  """
+
+const entoto = "area,latitude,longitude\nEntoto,9,38.7\nEntoto,9.2,38.75\nEntoto,9,38.9\n"
+
+// Seedling 1017 went in as 1071, and has been put right.
+fn with_corrected_tag(scene: fn()) {
+  scenarios.run(main, autostart: false, () => {
+    scenarios.write_file("sheet", mistyped_sheet)
+    scenarios.write_file("areas", entoto)
+    expect output_of("init --capacity 8") == ""
+    expect output_of("load sheet") == "4 recorded, 0 already known\n"
+    for command in ["mark 1071 died", "retag 1071 1017"] { expect output_of(command) == "" }
+    scene()
+  })
+}
+
+test "a retagged seedling is listed in its new place, and its old tag is free" with scenarios {
+  with_corrected_tag(() => {
+    expect run_command("db show 1071") == failure(1, "no seedling has the tag 1071")
+    expect output_of("plant 1071 9.091 38.77 2026-07-20") == ""
+    expect run_command("db retag 1016 1017")
+      == failure(1, "tag 1017 is taken by the seedling at 9.0875 38.7641 on 2026-07-17")
+    expect output_of("list areas --area Entoto") == """
+      tag,latitude,longitude,day,status,area
+      1016,9.0872,38.7636,2026-07-17,unchecked,Entoto
+      1017,9.0875,38.7641,2026-07-17,died,Entoto
+      1018,9.0878,38.7646,2026-07-17,unchecked,Entoto
+      1071,9.091,38.77,2026-07-20,unchecked,Entoto
+
+      """
+  })
+}
+
+test "marks and surveys know a seedling only by its latest tag" with scenarios {
+  with_corrected_tag(() => {
+    scenarios.write_file("stale", "tag,status\n1071,survived\n")
+    scenarios.write_file("fresh", "tag,status\n1017,survived\n")
+    expect run_command("db mark 1071 survived") == failure(1, "no seedling has the tag 1071")
+    expect run_command("db survey stale") == failure(1, "line 2: no seedling has the tag 1071")
+    expect output_of("mark 1017 unchecked") == ""
+    expect output_of("survey fresh") == "1 recorded, 0 already known\n"
+    expect output_of("retag 1017 1071") == ""
+    expect output_of("show 1071")
+      == "seedling 1071: planted at 9.0875 38.7641 on 2026-07-17, survived\n"
+  })
+}
+
+test "a retag that's refused, or that keeps the tag, leaves the file as it was" with scenarios {
+  with_three_seedlings(() => {
+    _ = output_of("plant 4 9.03 38.74 2026-07-18")  // Only its tag differs from seedling 2's.
+    before = scenarios.read_file_bytes("db/pages")
+    expect output_of("retag 1 1") == ""
+    for tags in ["9 8", "9 1", "9 9"] {
+      expect run_command("db retag {tags}") == failure(1, "no seedling has the tag 9")
+    }
+
+    expect run_command("db retag 2 4")
+      == failure(1, "tag 4 is taken by the seedling at 9.03 38.74 on 2026-07-18")
+    for tags in ["1", "1 x", "x 5", "1 -5", "-1 5", "9 1.5", "1 9223372036854775808", "1 5 6"] {
+      expect run_command("db retag {tags}").exit_code == 2
+    }
+
+    expect scenarios.read_file_bytes("db/pages") == before
+  })
+}
+
+test "an old campaign can be retagged, and keeps its figures and its history" with scenarios {
+  scenarios.run(main, autostart: false, () => {
+    scenarios.write_file("db/pages", unversioned_pages)
+    scenarios.write_file("areas", roadside)
+    reads = ["count", "report areas", "boxes", "cascades", "check"]
+    before = reads.map(command => output_of(command))
+    for tag in 1..=36 {
+      expect output_of("retag {tag} {Int.max_value() - tag + 1}") == ""
+    }
+
+    expect reads.map(command => output_of(command)) == before
+  })
+}
