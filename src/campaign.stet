@@ -317,6 +317,9 @@ fn Change.retag(edit self, old_tag: Tag, new_tag: Tag) {
   @register.remove(@pages, old_tag)
   @register.put(edit @pages, Seedling { ..known, tag: new_tag })
   @retagged.push(Retag { point: known.point, old_tag, new_tag })
+
+  // The tree has no tags, but it's the root that gives away a header from before this change.
+  @tree.renew_root(@pages)
 }
 
 // A mark can split a page too, if that was saved when more children fitted on one.

@@ -372,3 +372,26 @@ test "retags change nothing but their seedlings' tags" (seed: u64) {
       == model.filter(its => plain_areas.row_of(areas, its.point) == row)
   }
 }
+
+test "giving a seedling its own tag doesn't even make the index" {
+  _ = grow_a_road()
+  forget_index()
+  before = copy Fs.files["db/pages"]
+  take_step(:retag(1, 1))
+  expect Fs.files["db/pages"] == before
+}
+
+test "any lost write of a retag is noticed, and changes no answer" {
+  earlier = grow_a_road()[2]
+  take_step(:retag(31, 119))
+  (latest, right) = (copy Fs.files["db/pages"], answers())
+  expect not right.has(none)
+  for at in 0..latest.size by 4096 {
+    if earlier.slice(at, at + 4096) == latest[at..at + 4096] { continue }
+    Fate.lost.befall(at / 4096, earlier)
+    found = answers()
+    expect found[found.size - 1] is none
+    for index, answer in found { expect answer is none or answer == right[index] }
+    Fs.files["db/pages"] = latest
+  }
+}

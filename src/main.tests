@@ -575,3 +575,10 @@ test "an old campaign can be retagged, and keeps its figures and its history" wi
     expect reads.map(command => output_of(command)) == before
   })
 }
+
+test "a header from before a retag is refused, though the file didn't grow" with scenarios {
+  with_corrected_tag(() => {
+    lose_write("retag 1016 1015", page: 0)
+    expect run_command("db count") == failure(4, "page 1 is damaged")
+  })
+}

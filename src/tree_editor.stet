@@ -155,6 +155,13 @@ pub fn TreeEditor.apply(
   replace(edit @cascade, [])
 }
 
+// Saves the root again as it is, under this change's version. `Tree.check_root` relies on that.
+pub fn TreeEditor.renew_root(edit self, pages: PageFile) {
+  @nodes.load(pages, @root, @level)
+  @nodes.put(@root.page, @nodes.get(@root.page))
+  @root.version = pages.next_version()
+}
+
 // Writes the changed pages, and returns the tree that they make.
 pub fn TreeEditor.finish(take self, edit pages: PageFile) -> Tree {
   claim result.root == old @root and result.level == old @level
