@@ -4,6 +4,7 @@
 import ./campaign { Snapshot }
 import ./place_index { Entry, Misindexed }
 import ./register
+import ./retags
 import ./space { Point }
 import ./totals { Totals, Update }
 import ./tree
@@ -37,6 +38,7 @@ pub fn check(saved: Snapshot) -> Report {
 
   if unseen.keys().first() is some(point) { fail Miscount { point } }
   if (misindexed else indexed?.get(report.seedlings)?.tag) is some(tag) { fail Misindexed { tag } }
+  if saved.header.retags is some(end) { _ = retags.read_all(saved.pages, end) }
   splits = saved.splits()
   Report {
     ..report,

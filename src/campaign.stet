@@ -8,6 +8,7 @@ import ./page_file { Address, Capacity, Damaged, PageFile, Version }
 import ./place_index
 import ./register { Register, Retag, Seedling, Tag }
 import ./reshaping { Event }
+import ./retags { Retags }
 import ./soundness { Nodes }
 import ./space { Bounds, Point }
 import ./totals { Status, Totals, Update }
@@ -28,6 +29,7 @@ pub data Header {
   history_end: Size? = none,
   history_version: Version = 0,
   index: Address? = none,
+  retags: Address? = none,
 }
 
 Header is Bytes { is_saved = true }
@@ -40,7 +42,7 @@ fn Header.history(self) -> Address? {
   @history_end.map(page => Address { page, version: @history_version })
 }
 
-pub type Refusal = unknown_tag(Tag) | tag_taken(Seedling)
+pub type Refusal = unknown_tag(Tag) | tag_taken(Seedling) | retagged(Retag)
 
 // `create` can be repeated only because it writes the same bytes each time, so this never gains a
 // field. It's read as a Header.
@@ -118,9 +120,9 @@ pub type Change {
   pages: PageFile,
   tree: TreeEditor,
   register: Register,
+  retags: Retags,
   splits: List<history.Entry> = [],
   planted: List<place_index.Entry> = [],
-  retagged: List<Retag> = [],
 }
 
 // Saves all that `work` does, or nothing if it fails.
@@ -171,15 +173,17 @@ pub fn change<E>(folder: Path, work: fn(edit Change) fails E) {
     pages: opened,
     tree: TreeEditor(before.tree, before.capacity),
     register: Register(before.register(), before.capacity),
+    retags: Retags(before.retags),
   }
 
   work(edit draft)
 
   var pages = take draft.pages
-  index = update_index(edit pages, before, take draft.planted, draft.retagged)
+  index = update_index(edit pages, before, take draft.planted, draft.retags.added)
   grown = (take draft.tree).finish(edit pages)
   tags = (take draft.register).finish(edit pages)
   splits = history.append(edit pages, before.history(), draft.splits)
+  retags_end = (take draft.retags).finish(edit pages)
   after = Header {
     capacity: before.capacity,
     page_count: pages.page_count(),
@@ -189,6 +193,7 @@ pub fn change<E>(folder: Path, work: fn(edit Change) fails E) {
     history_end: splits?.page,
     history_version: splits?.version else 0,
     index,
+    retags: retags_end,
   }
 
   if after != before { pages.write(header_page, after) }
@@ -263,6 +268,7 @@ pub fn Change.plant(edit self, tag: Tag, point: Point) -> Bool {
     return false
   }
 
+  if @retags.find(@pages, tag, point) is some(earlier) { fail Refusal.retagged(earlier) }
   @record(Seedling { tag, point, status: :unchecked }, before: none)
   @planted.push(place_index.Entry(point, tag))
   true
@@ -316,7 +322,7 @@ fn Change.retag(edit self, old_tag: Tag, new_tag: Tag) {
   if @register.find(@pages, new_tag) is some(other) { fail Refusal.tag_taken(other) }
   @register.remove(@pages, old_tag)
   @register.put(edit @pages, Seedling { ..known, tag: new_tag })
-  @retagged.push(Retag { point: known.point, old_tag, new_tag })
+  @retags.add(Retag { point: known.point, old_tag, new_tag })
 
   // The tree has no tags, but it's the root that gives away a header from before this change.
   @tree.renew_root(@pages)

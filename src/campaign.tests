@@ -23,13 +23,18 @@ fn take_step(step: Step) {
 
 test "the campaign agrees with a plain list" (steps: List<Step>, low: Near, width: Near) {
   create("db", 8)
-  var model = Map<Int, Seedling>()
+  var model = Map<Int, Seedling>(), given_up = List<(Int, Point)>()
   opening = List.filled_by(60, at => Step.plant(2 * at, at % 6, at % 5, at / 10))
-  for step in opening + steps {
+  for step in opening + steps + opening {
     match step {
       :plant(tag, latitude, longitude, day) => {
         place = point(latitude, longitude, day)
         if not model.has(tag) {
+          if given_up.has((tag, place)) {
+            expect take_step(step) fails Refusal.retagged(_)
+            continue
+          }
+
           model[tag] = Seedling { tag, point: place, status: :unchecked }
         }
 
@@ -49,6 +54,7 @@ test "the campaign agrees with a plain list" (steps: List<Step>, low: Near, widt
         } else {
           take_step(step)
           seedling = model.swap_remove(old_tag) else panic("the model has it")
+          given_up.push((old_tag, seedling.point))
           model[new_tag] = Seedling { ..seedling, tag: new_tag }
         }
       }

@@ -233,6 +233,8 @@ fn refusal_text(refusal: Refusal) -> Text {
     :unknown_tag(tag) => "no seedling has the tag {tag}"
     :tag_taken(known) =>
       "tag {known.tag} is taken by the seedling at {notation.point_text(known.point)}"
+    :retagged(its) => "seedling {its.old_tag} at {notation.point_text(its.point)}"
+      + " is already recorded, and was retagged as {its.new_tag}"
   }
 }
 

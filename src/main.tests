@@ -582,3 +582,32 @@ test "a header from before a retag is refused, though the file didn't grow" with
     expect run_command("db count") == failure(4, "page 1 is damaged")
   })
 }
+
+test "repeating a planting after its retag doesn't count the seedling twice" with scenarios {
+  with_corrected_tag(() => {
+    message = "seedling 1071 at 9.0875 38.7641 on 2026-07-17"
+      + " is already recorded, and was retagged as 1017"
+    expect run_command("db load sheet") == failure(1, "line 3: {message}")
+    scenarios.write_file("corrected", mistyped_sheet.replace("1071", "1017"))
+    expect output_of("load corrected") == "0 recorded, 4 already known\n"
+
+    // It's still known after another seedling has had the tag, and given it up.
+    for command in ["retag 2000 1071", "retag 1071 2000"] { _ = output_of(command) }
+    expect run_command("db plant 1071 9.0875 38.7641 2026-07-17") == failure(1, message)
+    expect output_of("count") == "4 planted, 0 survived, 1 died, 3 unchecked\n"
+  })
+}
+
+test "a freed tag can go to any other seedling, however near" with scenarios {
+  commands: Text = each(
+    "load replanted",
+    "plant 1071 9.0875001 38.7641 2026-07-17",
+    "plant 5 9.0875 38.7641 2026-07-17;retag 5 1071",
+  )
+  with_corrected_tag(() => {
+    scenarios.write_file("replanted", "tag,latitude,longitude,day\n1071,9.0875,38.7641,2026-07-18")
+    for command in commands.split(';') { _ = output_of(command) }
+    expect output_of("show 1071").ends_with("unchecked\n")
+    expect output_of("count") == "5 planted, 0 survived, 1 died, 4 unchecked\n"
+  })
+}
