@@ -611,3 +611,33 @@ test "a freed tag can go to any other seedling, however near" with scenarios {
     expect output_of("count") == "5 planted, 0 survived, 1 died, 4 unchecked\n"
   })
 }
+
+fn with_indexed_road(scene: fn()) {
+  scenarios.run(main, autostart: false, () => {
+    scenarios.write_file("road", road_sheet(1, 120))
+    scenarios.write_file("areas", roadside)
+    for command in ["init --capacity 8", "load road"] { _ = output_of(command) }
+    scene()
+  })
+}
+
+const roadside_tags: List<Text> = ["db list areas --area A", "db check"]
+
+test "whatever fails, a seedling has just its old tag or just its new one" with scenarios {
+  set_time_limit(120s)
+  with_indexed_road(() => check_all_or_nothing("db retag 5 500", reads: roadside_tags))
+}
+
+test "a retag and another command at once act as if they took turns" with scenarios {
+  set_time_limit(120s)
+  other = each(
+    "db retag 5 501",
+    "db retag 6 500",
+    "db retag 6 5",
+    "db plant 500 9 38 2026-07-17",
+    "db load road",
+    "db mark 5 died",
+    "db list areas --area A",
+  )
+  with_indexed_road(() => check_concurrent("db retag 5 500", other, reads: roadside_tags))
+}

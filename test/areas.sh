@@ -60,3 +60,15 @@ for name in w517 '(elsewhere)'; do
   timeout 60 "$PROGRAM" db list areas.csv --area "$name" --status died > found
   grep -e '^tag,' -e ",died,$name\$" list.csv | cmp found -
 done
+
+# Two of an area's seedlings swap tags, by way of a spare one.
+grep ',w517$' list.csv > site.csv
+first=$(head -n 1 site.csv | cut -d, -f1)
+last=$(tail -n 1 site.csv | cut -d, -f1)
+"$PROGRAM" db retag "$first" 1000000
+"$PROGRAM" db retag "$last" "$first"
+"$PROGRAM" db retag 1000000 "$last"
+"$PROGRAM" db list areas.csv --area w517 | tail -n +2 > found
+sed -e "s/^$first,/$last,/;t" -e "s/^$last,/$first,/" site.csv | sort -n | cmp found -
+"$PROGRAM" db report areas.csv | cmp - report.csv
+"$PROGRAM" db check | grep '^ok: seedlings 1000000,'
