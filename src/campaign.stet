@@ -167,6 +167,16 @@ pub fn change<E>(folder: Path, work: fn(edit Change) fails E) {
     }
   }
 
+  // The same goes for the record of retags.
+  claim if succeeds {
+    any Retags.finish(_, _) returned end {
+      (any read_header(_) returned found { found.retags == end })
+        or any PageFile.write<Header>(_, page, header) returned _ {
+          page == 0 and header.retags == end
+        }
+    }
+  }
+
   opened = PageFile.open_to_write(folder)
   before = read_header(opened)
   var draft = Change {
@@ -249,6 +259,11 @@ pub fn Change.plant(edit self, tag: Tag, point: Point) -> Bool {
 
   claim if succeeds and not result { identical(@tree, old @tree) }
 
+  // Nor is a seedling counted again under a tag that it has given up.
+  claim before TreeEditor.apply(_, _, _, _) {
+    Retags.find(old_tag: tag, point: point) returned none
+  }
+
   // No planting is dropped: the register had it already, or is given it now.
   claim if succeeds and not result {
     any Register.find(_, _, asked) returned found { asked == tag and found?.point == point }
@@ -316,7 +331,22 @@ pub fn retag(folder: Path, old_tag: Tag, new_tag: Tag) {
 }
 
 fn Change.retag(edit self, old_tag: Tag, new_tag: Tag) {
-  require old_tag != new_tag
+  proved require old_tag != new_tag
+
+  // Counts and reports read only the tree, which stays as it was.
+  claim every saved: Nodes {
+    if succeeds and @tree.nodes.came_from(saved) { @tree.is_same_tree(old @tree, saved) }
+  }
+
+  // The register loses just the old tag, and gains just the same seedling under a tag that's free.
+  claim if succeeds { Register.remove returned _ and Register.put returned _ }
+  claim before Register.remove(_, _, removed) { removed == old_tag }
+  claim before Register.put(_, _, seedling) {
+    Register.find(tag: new_tag) returned none
+      and any Register.find(_, _, asked) returned found {
+        asked == old_tag and found is some(known) and seedling == Seedling { ..known, tag: new_tag }
+      }
+  }
 
   known = @register.find(@pages, old_tag) else fail Refusal.unknown_tag(old_tag)
   if @register.find(@pages, new_tag) is some(other) { fail Refusal.tag_taken(other) }

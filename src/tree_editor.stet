@@ -155,8 +155,21 @@ pub fn TreeEditor.apply(
   replace(edit @cascade, [])
 }
 
+// It has the same pages as `before`, under the same root.
+pub spec fn TreeEditor.is_same_tree(self, before: TreeEditor, saved: Nodes) -> Bool {
+  (every page: Size {
+    @nodes.over(saved).get(page) == before.nodes.over(saved).get(page)
+  })
+    and @root == Link { ..before.root, version: @root.version }
+    and @level == before.level
+}
+
 // Saves the root again as it is, under this change's version. `Tree.check_root` relies on that.
 pub fn TreeEditor.renew_root(edit self, pages: PageFile) {
+  claim every saved: Nodes {
+    if succeeds and @nodes.came_from(saved) { @is_same_tree(old self, saved) }
+  }
+
   @nodes.load(pages, @root, @level)
   @nodes.put(@root.page, @nodes.get(@root.page))
   @root.version = pages.next_version()
