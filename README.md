@@ -37,6 +37,7 @@ named outline, and any period. It's written in Stet.
 | `init [--capacity N]` | Starts a campaign. With a capacity as low as 8, you can soon see cascades. |
 | `plant TAG LATITUDE LONGITUDE DAY` | Records a seedling, under a whole number that you choose. |
 | `mark TAG STATUS` | Marks it `survived`, `died` or `unchecked`, in place of any earlier mark. |
+| `retag OLD NEW` | Gives the seedling with the tag OLD the tag NEW, unless another has that. |
 | `load FILE`, `survey FILE` | Plant or mark all of a CSV file's rows, or none. Spare columns are ignored. |
 | `count` | Takes any of `--south --north --west --east --from --to`. Edges are included. |
 | `report FILE` | Counts by the outlines in a CSV file. Takes `--from` and `--to`. |
@@ -50,6 +51,11 @@ The exit code is 1 for a refused tag or sheet, 2 for a wrong argument, 3 for a f
 and 4 for damaged data. After a 3, the change may or may not have been saved, so run it again. If
 the output can't be written, the code is 101, or 141 for a closed pipe, and any change stays saved.
 
+A retag frees the old tag for another seedling. So a repeated retag is refused, even after a 3 that
+saved it, and `show NEW` says whether it's done. Correct your sheets too: a planting with the old
+tag and the retagged seedling's very position and day is refused, since it would count that seedling
+twice. If it really is another one, plant it under a spare tag and retag it.
+
 A sheet of outlines has a row for each corner, with `area`, `latitude`, `longitude` and, for holes
 or separate parts, `ring`. Rows with the same area and ring are joined in order by straight edges,
 the last to the first, and need three different corners. An area holds its edges, and any position
@@ -61,16 +67,16 @@ Write `--area=NAME` if one starts with a dash.
 ## How it works
 
 `DIR/pages` holds checksummed pages of 4 KB: the K-D-B tree, a register of seedlings by tag, an
-index of tags by position, and the history of splits. A full page is cut in two, which may overfill
-its parent, and which splits every box below that the cut goes through. Of the cuts that leave
-neither half over two thirds of the entries, or else come closest to that, the engine takes one that
-forces the fewest splits. A command saves all of its changed pages in `DIR/journal` before it
-overwrites any, so a kill can't leave half a cascade. Never delete that file: the next command that
-writes finishes its work and removes it.
+index of tags by position, and the histories of splits and of retags. A full page is cut in two,
+which may overfill its parent, and which splits every box below that the cut goes through. Of the
+cuts that leave neither half over two thirds of the entries, or else come closest to that, the
+engine takes one that forces the fewest splits. A command saves all of its changed pages in
+`DIR/journal` before it overwrites any, so a kill can't leave half a cascade. Never delete that
+file: the next command that writes finishes its work and removes it.
 
 Each page has a version, the number of the change that last wrote it, and whatever points to the
-page names that too. A campaign from before versions or the index still opens, but once it has been
-changed, the older program reports it as damaged.
+page names that too. A campaign from before versions, the index or retags still opens, but once it
+has been changed, the older program reports it as damaged.
 
 A report narrows the outlines to each box on its way down the tree, and uses a box's totals once no
 border goes through it. `list --area` finds the area's positions in the same way, and then their
@@ -83,12 +89,13 @@ src/breakdown.stet and src/listing.stet.
 
 A million seedlings take about 2 s to load, and 175 MB of disk, or 395 MB if they all lie along one
 diagonal line. A wide count then takes about 30 ms. A sheet is held in memory until it's saved, at
-350 MB for a million rows. For a million seedlings, `check` needs 80 MB and `list` 200 MB.
+350 MB for a million rows. For a million seedlings, `check` needs 80 MB and `list` 200 MB, and a
+retag takes under 10 ms, or 30 ms if they all share one position.
 
 With 1,000 areas of 500 corners, `report` and `list` each take about a second. A report took up to
 11 s on seedlings loaded from south to north, and 54 s when every edge spanned the whole campaign.
 For a site of 300 seedlings, each reads about 2 MB or less, but a report for a period also reads
-what `count` does for it (see NOTES.md).
+what `count` does for it.
 
 ## What's proved, and what's only tested
 
@@ -105,6 +112,9 @@ out a panic or a false report of damage.
   mark moves one from its old status to the new, going by the position and status in the register.
 - A planting or a mark is skipped only if the register says that it has it already. Otherwise it's
   given to both the tree and the register.
+- A retag leaves the contents of the tree, which is all that counts and reports go by, as they were.
+  It has the register remove just the old tag, and add just the seedling that it found there, with
+  the same position, day and status, under a new tag that it didn't find.
 - In a sound tree, a count matches checking every seedling in the leaves.
 - In a sound tree, each row of a report matches checking every seedling in the leaves against the
   outlines, by exact arithmetic and a ray due east (src/holding.stet). The rows add up to the total,
@@ -119,7 +129,7 @@ out a panic or a false report of damage.
   chosen cut does that and is balanced, and no balanced candidate forces fewer splits. Making it
   forces exactly as many splits, and leaves as many entries in each half, as its figures said.
 - A change hands the commit each page of the tree and the register that it altered, under a header
-  that names the new tree, register, index and history. No command saves a cascade that failed
+  that names the new tree, register, index and histories. No command saves a cascade that failed
   partway.
 - A commit that succeeds has saved the whole change in its journal, written each of its pages in the
   right place and nothing else, synced them, and only then removed the journal. Apart from `init`,
@@ -139,6 +149,9 @@ NOTES.md says what can't be noticed.
   next, and that each link names the right version.
 - That the register finds each tag, and so that no seedling is planted twice. It's only proved that
   a tag which it finds isn't planted again.
+- That the register and the index carry out a retag, and change no other seedling.
+- That the history of retags finds each one, and so that no seedling is planted again under its old
+  tag. It's only proved that a planting which it finds isn't counted.
 - That the register and the index give a list each of its seedlings once, and so that it names
   exactly those that a report counts.
 - That a ray in another direction gives the same areas, and that a small site takes few pages.
