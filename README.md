@@ -99,43 +99,38 @@ what `count` does for it.
 
 ## What's proved, and what's only tested
 
-A tree is *sound* if each upper page, on every level, has its children's true boxes and the true
-totals of the seedlings below them (src/soundness.stet). The proofs about a sound tree suppose that
-the pages which a command reads are that tree's. They cover the calls that succeed, and don't rule
-out a panic or a false report of damage.
+Most of the proofs are about one command's work in memory. They suppose that the tree which it reads
+is *sound*: each upper page has its children's true boxes, and the true totals of the seedlings below
+them (src/soundness.stet). They say that an answer is right if one is given. They don't rule out a
+wrong refusal, a false report of damage, a panic or a long wait.
 
 **Proved**
-- On every upper page that's made, changed or accepted from the disk, the child boxes cover the
-  page's box exactly, with no overlap.
-- An empty tree is sound, and a planting or a mark leaves a sound tree sound, however far its splits
-  cascade. A planting adds one seedling to the areas that hold it, and changes no other count. A
-  mark moves one from its old status to the new, going by the position and status in the register.
+- Child boxes cover their parent exactly, with no overlap, on every upper page that's made, changed
+  or accepted from the disk.
+- A new tree is sound, and stays sound after a planting or a mark, however far the splits cascade.
+- A planting adds one seedling to the areas that hold it, and changes no other count. A mark moves
+  one from its old status to the new, going by the position and status in the register.
 - A planting or a mark is skipped only if the register says that it has it already. Otherwise it's
   given to both the tree and the register.
-- A retag leaves the contents of the tree, which is all that counts and reports go by, as they were.
-  It has the register remove just the old tag, and add just the seedling that it found there, with
-  the same position, day and status, under a new tag that it didn't find.
-- In a sound tree, a count matches checking every seedling in the leaves.
-- In a sound tree, each row of a report matches checking every seedling in the leaves against the
-  outlines, by exact arithmetic and a ray due east (src/holding.stet). The rows add up to the total,
-  which is the period's count. Survival is rounded to the nearest tenth, halves up.
-- Of the seedlings that a list fetches, it keeps just those of its period, area and status, each as
-  often as it was fetched, in the order of their tags. It gives each its area by the report's rule.
-  In a sound tree, the search for an area's positions misses none. The rest of fetching is only
-  tested.
+- A retag changes no box or total of the tree, which is all that counts and reports go by. It asks
+  the register to remove just the old tag, and to add that seedling, with the same position, day and
+  status, under a tag that the register says is free.
+- A count matches checking every seedling in the tree.
+- Each row of a report matches checking every seedling in the tree against the outlines, by exact
+  arithmetic and a ray due east (src/holding.stet). The rows add up to the total, which is the
+  period's count. Survival is rounded to the nearest tenth, halves up.
+- A list fetches seedlings from the register, and keeps just those of its period, area and status.
+  It puts them in the order of their tags, and gives each the area that a report would. With
+  `--area`, the search of the tree misses no position where that area has a seedling.
 - `report` and `list` write to no file, and print nothing on standard output if they fail.
-- In a sound tree, each candidate cut's figures are true: the entries on each side, and the pages
-  below that it goes through. A full page always has a cut that leaves both halves smaller. The
-  chosen cut does that and is balanced, and no balanced candidate forces fewer splits. Making it
-  forces exactly as many splits, and leaves as many entries in each half, as its figures said.
-- A change hands the commit each page of the tree and the register that it altered, under a header
-  that names the new tree, register, index and histories. No command saves a cascade that failed
-  partway.
-- A commit that succeeds has saved the whole change in its journal, written each of its pages in the
-  right place and nothing else, synced them, and only then removed the journal. Apart from `init`,
-  no command writes in any other way.
-- A page's bytes pass their check as they were written, and never pass as two different versions.
-  A blank page never passes.
+- When a full page is split, the chosen cut is balanced, and leaves both halves smaller than the
+  page was. No other balanced cut that was considered would force fewer splits below. Making the cut
+  forces just as many splits, and leaves as many entries in each half, as were reckoned.
+- No command saves a cascade that failed partway.
+- A save puts all of the pages that it's given in the journal, writes each in its place in the file,
+  syncs them, and only then removes the journal. Apart from `init`, nothing writes in any other way.
+- A page that's read back unchanged passes its check. It never passes as another version, and a
+  blank page never passes.
 
 **Checked on every read:** a page's checksum, that it's the version that its parent names, and that
 a page of the tree has the box and the totals that its parent gives it. So a page that has gone back
@@ -145,8 +140,11 @@ later change. Only `check` reads every page, and compares the tree and the index
 NOTES.md says what can't be noticed.
 
 **Only tested**
-- That a saved tree reads back as it was, which is what carries the proofs from one command to the
-  next, and that each link names the right version.
+- That the next command reads the tree as this one left it, so that counts stay right once a
+  planting, a mark or a retag is saved. It's proved that the changed pages of the tree and the
+  register are put up for saving, under a header that names the new roots. It isn't proved that the
+  register, the index and the histories keep off the tree's pages and each other's, or that each
+  link names the right version.
 - That the register finds each tag, and so that no seedling is planted twice. It's only proved that
   a tag which it finds isn't planted again.
 - That the register and the index carry out a retag, and change no other seedling.
@@ -155,9 +153,10 @@ NOTES.md says what can't be noticed.
 - That the register and the index give a list each of its seedlings once, and so that it names
   exactly those that a report counts.
 - That a ray in another direction gives the same areas, and that a small site takes few pages.
-- That arguments and sheets are read rightly, and that counts, reports, lists and the history are
-  printed rightly. These are compared with plain lists, and with awk on a million seedlings.
-- That on an upper page, no plane outside the candidates would have been a better cut.
+- That arguments and sheets are read and passed on rightly, and that counts, reports, lists and the
+  history are printed rightly. These are compared with plain lists, and with awk on a million
+  seedlings.
+- That an upper page has no better cut than those that were considered.
 - That every page that overflows is split, and every split is in the history.
 - That a full page fits in 4 KB.
 - That a command is all or nothing. It's tried with a simulated kill, power cut and disk failure at
