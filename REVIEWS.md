@@ -76,3 +76,81 @@ These follow the documents, or may be deliberate. Each was seen, and could hurt 
   when the header had gone back too, as NOTES.md allows.
 - 80 retags at once that competed for two tags, a linked folder, a linked `pages` (refused), `list`
   piped into `load` and `survey`, full or closed output, and a campaign from the build before retags.
+
+## 2027-01-08, a second review, at 25d3220
+One new bug, a small one, and more cases of the slowness above, which is still there. No wrong
+count, lost data or panic was found outside the gaps listed below.
+
+### The slowness above needs no road, and can be worse
+**Input.** The same areas.csv and the same awk program, with one of these for its `printf`. The first
+is a road due east. The second fills every area evenly, from a sheet that's sorted by area.
+
+    printf "%d,5,%.7f,%s\n", i, 34.5 + i / 1e6, day
+    printf "%d,%.7f,%.7f,%s\n", i, 4 + .249 * (int(i / 40000) + rand()), 34 + .2 * (int(i / 1000) % 40 + rand()), day
+
+**Right answer.** Seconds, as above.
+
+**What it did.** The reports' counts agree with the whole lists. The reports were timed alone, and
+the lists beside other jobs.
+
+| `seedlings c` … | Road due east | Sorted by area |
+|-|-|-|
+| `report areas.csv` | 151 s | 16 s |
+| `list areas.csv --area '(elsewhere)'` | 155 s | 21 s |
+| `list areas.csv` | 0.4 s | 0.7 s |
+
+### Bug: two spare columns with different names are refused as having the same name
+**Input.** A sheet whose spare columns are headed "name" and "kind" in Arabic, in Windows-1256.
+
+    printf 'tag,latitude,longitude,day,\307\323\343,\344\346\332\n1,9,38,2026-07-01,a,b\n' > sheet.csv
+    seedlings c init
+    seedlings c load sheet.csv
+
+**Right answer.** "1 recorded, 0 already known". README.md says that spare columns are ignored, and
+NOTES.md that they needn't be UTF-8. These two names have no byte in common.
+
+**What it did.** It exits with 1: "two columns have the same name, on line 1". So does `survey`.
+`report` accepts the same headings, and `load` accepts the sheet once it's converted to UTF-8.
+
+### For the owner to decide
+These are besides the six above. Each was seen, and could hurt a user.
+
+1. **A sheet that's cut short can plant a seedling in the wrong place, for good.** With the columns
+   `tag,day,latitude,longitude`, a last row cut from `…,38.7636` to `…,3` is recorded at longitude 3,
+   with exit code 0. The complete sheet is then refused, since that tag is taken. CSV needn't end in
+   a line break, so the cut one is valid. With `day` last, it's refused.
+2. **One damaged page of a history stops planting, and nothing mends it.** With a bit flipped in the
+   record of retags, `plant` of a new tag exits with 4. With one in the last page of the splits, so
+   does a `load` that splits a page. Every seedling is intact. The way out is to `list` into a new
+   campaign, which no document says, and which forgets the old tags.
+3. **`load` drops a `status` column without a word.** So a campaign that's rebuilt by loading a `list`
+   is all unchecked, until the same sheet is given to `survey`. README.md's example does both.
+4. **Readers that come later keep a writer out.** While two shells each repeated a report on a million
+   seedlings for 40 s, a `mark` waited 39 s, until both had stopped. NOTES.md says that a writer waits
+   "for all others, however long", but not that it can be overtaken.
+5. **Restoring a backup during a write spoils the restored campaign.** With `cp` over `pages` during a
+   `load`, that printed "1000000 recorded" and exited with 0, and `check` then exited with 4. With
+   `mv`, the load exited with 3, and left a journal that's refused as damaged. No document says to
+   stop all commands first.
+6. **Two more of README.md's figures aren't the worst case.** A million seedlings on one diagonal took
+   533 MB when their days rose along it, and 791 MB when planted from both ends, against its 395 MB.
+   A site of 301 read 3 to 4 MB in the campaign sorted by area, and up to 16 MB on a road, against
+   its "about 2 MB or less".
+
+### What else was tried
+- 12 campaigns of 900 plantings, whose cascades were replayed by a separate model from what `boxes`
+  and `cascades` print. In all 535 overflows of an upper page, no balanced cut forced fewer splits,
+  including those between edges. Boxes covered their parents exactly, and each had the right number
+  planted at the end.
+- 3,240 runs of the built program, each with one real file call failed (EIO, ENOSPC, EINTR, EACCES)
+  or killed by strace: `init`, `load`, `retag`, and `mark` and `list` over a half-copied journal.
+  Each was all or nothing, and right after a repeat.
+- Campaigns from the builds before versions, the index and retags, with a million seedlings or with
+  a journal left by a kill. All opened, retagged and listed rightly. The old builds then refused the
+  ones that were tried, and left their bytes alone.
+- 17 layouts and orders, such as spirals, grids, rings and crews side by side, with a million
+  seedlings, and with 30,000 at capacity 8. Each loaded in under 4 s, and passed `check`.
+- One area of 1,000 rings, sheets from pipes and links, two sheets joined, folders with odd names,
+  one campaign inside another, and a folder renamed during a load.
+- Two small things: a DIR that ends in `/.` exits with 3, and a repeated option, such as `--area`,
+  keeps only its last value.
