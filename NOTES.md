@@ -1,12 +1,7 @@
 # Notes
 
 ## Open questions
-- **May a freed tag be planted at the very position and day of the seedling that had it?** A retag
-  frees the old tag for another seedling. But loading the original sheet again would then count the
-  retagged one twice, against rule 5, and for good, since none can be removed. Nothing tells that
-  from a neighbor with the same position and day. It's assumed that rule 5 comes first, so `plant`
-  and `load` refuse just that planting, with exit code 1. A real neighbor can be planted under a
-  spare tag, and then retagged.
+None.
 
 ## Rules that must always hold
 1. Child boxes cover their parent exactly, with no overlap.
