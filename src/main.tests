@@ -641,3 +641,51 @@ test "a retag and another command at once act as if they took turns" with scenar
   )
   with_indexed_road(() => check_concurrent("db retag 5 500", other, reads: roadside_tags))
 }
+
+// Seedling 1017 went in as 1071 and died, and another seedling now has that tag.
+fn with_reused_tag(scene: fn()) {
+  scenarios.run(main, autostart: false, () => {
+    for command in [
+      "init",
+      "plant 1071 9.2 38.7 2026-08-01",
+      "plant 2 9.5 39.5 2026-08-01",
+      "mark 1071 died",
+      "retag 1071 1017",
+      "plant 1071 9.5 40.5 2026-08-09",
+    ] {
+      expect output_of(command) == ""
+    }
+
+    scene()
+  })
+}
+
+const survey_header = "tag,latitude,longitude,day,status\n"
+
+test "an old survey doesn't mark the seedling that has its tag now" with scenarios {
+  with_reused_tag(() => {
+    scenarios.write_file(
+      "old",
+      survey_header + "2,9.5,39.5,2026-08-01,died\n1071,9.20,38.7,2026-08-01,died\n",
+    )
+    expect run_command("db survey old") == failure(
+      1,
+      "line 3: seedling 1071 at 9.2 38.7 on 2026-08-01 was retagged as 1017,"
+        + " and another has its old tag",
+    )
+    expect output_of("count") == "3 planted, 0 survived, 1 died, 2 unchecked\n"
+  })
+}
+
+test "a survey may give the position and day of the visit, or none" with scenarios {
+  with_reused_tag(() => {
+    scenarios.write_file(
+      "visit",
+      survey_header
+        + "1071,9.50010004,40.5,2026-11-02,survived\n1017,,,,survived\n"
+        + "2,9.5,39.5,2026-08-01,unchecked\n",
+    )
+    expect output_of("survey visit") == "2 recorded, 1 already known\n"
+    expect output_of("count") == "3 planted, 2 survived, 0 died, 1 unchecked\n"
+  })
+}
