@@ -22,6 +22,8 @@ None.
     standard output.
 11. A retagged seedling keeps its position, day and status, and no other seedling changes.
 12. A retag changes no figure of any `count` or `report`.
+13. A survey row with a seedling's former tag, position and day never marks one planted elsewhere or
+    on another day.
 
 Rules 5 and 6 stop where nothing in the file can tell:
 - Damage is noticed when a page is read. A command that doesn't need that page answers rightly.
@@ -56,6 +58,8 @@ Rules 5 and 6 stop where nothing in the file can tell:
 - In a name, a line break is a CR or an LF. Spaces count, so a name of only spaces isn't empty.
 - If a damaged page of the register stops the index from being made, the command says so on standard
   error, and does its own work all the same.
+- A survey's position and day are readable just if `load` would accept them, so not with spaces
+  around them. A row that's refused for its former tag is refused even if it would change nothing.
 - If a survey names a seedling twice, its last row wins. Each row that changes its status counts as
   recorded, even when the survey is repeated.
 - A sheet's spare columns needn't be UTF-8, but no two columns may have the same name.

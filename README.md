@@ -46,15 +46,22 @@ named outline, and any period. It's written in Stet.
 | `boxes`, `cascades` | Print the tree with its totals, and each split with those that it forced. |
 | `check` | Reads every page, and compares the totals and the index with every seedling. |
 
-Degrees have up to seven decimal places, and days are Gregorian. Every command is safe to repeat.
+Degrees have up to seven decimal places, and days are Gregorian.
+
 The exit code is 1 for a refused tag or sheet, 2 for a wrong argument, 3 for a failed file operation
-and 4 for damaged data. After a 3, the change may or may not have been saved, so run it again. If
-the output can't be written, the code is 101, or 141 for a closed pipe, and any change stays saved.
+and 4 for damaged data. After a 3, the change may or may not have been saved, so run it again before
+making any other. If the output can't be written, the code is 101, or 141 for a closed pipe, and any
+change stays saved.
 
 A retag frees the old tag for another seedling. So a repeated retag is refused, even after a 3 that
 saved it, and `show NEW` says whether it's done. Correct your sheets too: a planting with the old
 tag and the retagged seedling's very position and day is refused, since it would count that seedling
 twice. If it really is another one, plant it under a spare tag and retag it.
+
+A survey is refused too if a row has a seedling's former tag with its very `latitude`, `longitude`
+and `day`, unless the tag's present holder has those as well. Every other row goes by its tag alone,
+even if its position or day is missing, blank, unreadable or different, and so do `mark` and `retag`.
+So once a tag has passed to another seedling, repeating any of those changes that one.
 
 A sheet of outlines has a row for each corner, with `area`, `latitude`, `longitude` and, for holes
 or separate parts, `ring`. Rows with the same area and ring are joined in order by straight edges,

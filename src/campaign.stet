@@ -42,7 +42,7 @@ fn Header.history(self) -> Address? {
   @history_end.map(page => Address { page, version: @history_version })
 }
 
-pub type Refusal = unknown_tag(Tag) | tag_taken(Seedling) | retagged(Retag)
+pub type Refusal = unknown_tag(Tag) | tag_taken(Seedling) | retagged(Retag) | tag_reused(Retag)
 
 // `create` can be repeated only because it writes the same bytes each time, so this never gains a
 // field. It's read as a Header.
@@ -289,8 +289,16 @@ pub fn Change.plant(edit self, tag: Tag, point: Point) -> Bool {
   true
 }
 
-// Returns false if the seedling had this status already.
-pub fn Change.mark(edit self, tag: Tag, status: Status) -> Bool {
+// Returns false if the seedling had this status already. `noted` is the position and day that a
+// survey gives, which may be those of the planting or of the visit.
+pub fn Change.mark(edit self, tag: Tag, status: Status, noted: Point? = none) -> Bool {
+  // A seedling's former tag, position and day never mark one planted elsewhere or on another day.
+  claim before Change.record(_, marked, _) {
+    if noted is some(point) and marked.point != point {
+      Retags.find(old_tag: tag, point: point) returned none
+    }
+  }
+
   // The mark takes the place of the one that the register had, where that says the seedling stands.
   claim if succeeds and result {
     any Register.find(_, _, asked) returned found {
@@ -316,6 +324,10 @@ pub fn Change.mark(edit self, tag: Tag, status: Status) -> Bool {
   }
 
   known = @register.find(@pages, tag) else fail Refusal.unknown_tag(tag)
+  if noted is some(point) and point != known.point {
+    if @retags.find(@pages, tag, point) is some(earlier) { fail Refusal.tag_reused(earlier) }
+  }
+
   if known.status == status { return false }
   @record(Seedling { ..known, status }, before: known.status)
   true

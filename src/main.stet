@@ -235,6 +235,8 @@ fn refusal_text(refusal: Refusal) -> Text {
       "tag {known.tag} is taken by the seedling at {notation.point_text(known.point)}"
     :retagged(its) => "seedling {its.old_tag} at {notation.point_text(its.point)}"
       + " is already recorded, and was retagged as {its.new_tag}"
+    :tag_reused(its) => "seedling {its.old_tag} at {notation.point_text(its.point)}"
+      + " was retagged as {its.new_tag}, and another has its old tag"
   }
 }
 

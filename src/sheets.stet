@@ -4,10 +4,13 @@ import time
 import ./campaign { Change, Refusal }
 import ./notation { Latitude, Longitude }
 import ./register { Tag }
+import ./space { Point }
 import ./totals { Status }
 
 data Planting is csv.Csv { tag: Tag, latitude: Latitude, longitude: Longitude, day: time.Date }
 data Mark is csv.Csv { tag: Tag, status: Status }
+
+fn Planting.point(self) -> Point { notation.to_point(@latitude, @longitude, @day) }
 
 pub type Kind = plantings | survey
 
@@ -49,11 +52,18 @@ fn record_row(edit draft: Change, kind: Kind, rows: csv.Reader) -> Bool {
   match kind {
     :plantings => {
       row = rows.decode<Planting>()
-      draft.plant(row.tag, notation.to_point(row.latitude, row.longitude, row.day))
+      draft.plant(row.tag, row.point())
     }
     :survey => {
       row = rows.decode<Mark>()
-      draft.mark(row.tag, row.status)
+      draft.mark(row.tag, row.status, noted_point(rows))
     }
   }
+}
+
+// The position and day that a load would read from this row, if it could.
+fn noted_point(rows: csv.Reader) -> Point? {
+  if rows.get("latitude") is none { return none }  // This is quicker than failing on every row.
+  row = rows.decode<Planting>() catch csv.RecordError(_) { return none }
+  row.point()
 }

@@ -1,7 +1,6 @@
 import random
 import system { FakeDisk }
 import ./campaign { Snapshot }
-import ./space { Point }
 
 with Fs, Disk, FileInfo, FileControl = FakeDisk.new()
 
