@@ -689,3 +689,16 @@ test "a survey may give the position and day of the visit, or none" with scenari
     expect output_of("count") == "3 planted, 2 survived, 0 died, 1 unchecked\n"
   })
 }
+
+const two_squares =
+  "A,1,9,38\nA,1,9,39\nA,1,10,39\nA,1,10,38\n" + "A,2,9,40\nA,2,9,41\nA,2,10,41\nA,2,10,40\n"
+
+test "a column headed Ring is refused, and doesn't join an area's rings" with scenarios {
+  with_reused_tag(() => {
+    scenarios.write_file("capital", "area,Ring,latitude,longitude\n" + two_squares)
+    for command in ["report", "list"] {
+      expect run_command("db {command} capital")
+        == failure(1, "the heading must be ring, with no capitals or spaces")
+    }
+  })
+}
