@@ -63,3 +63,25 @@ test "a bad coordinate or a missing column is refused" {
   expect read(each("", "latitude,longitude\n")) fails sheets.MissingColumn { name: "area" }
   expect read("area,latitude,longitude\n").is_empty()
 }
+
+fn two_triangles(heading: Str) -> Text {
+  "area,{heading},latitude,longitude\nA,1,0,0\nA,1,0,1\nA,1,1,0\nA,2,5,5\nA,2,5,6\nA,2,6,5\n"
+}
+
+test "no capitals or spaces in the heading make two rings pass for one" {
+  spaces = ["", " ", "  ", "\t", "\u{a0}"]
+  word = "{each("r", "R")}{each("i", "I")}{each("n", "N")}{each("g", "G")}"
+  for before in spaces {
+    for after in spaces {
+      heading = "{before}{word}{after}"
+      rings = some(read(two_triangles(heading))[0].rings.size) catch _ { none }
+      expect rings == if heading == "ring" { some(2) } else { none }
+    }
+  }
+}
+
+test "any other heading is spare, and so is Ring beside ring" {
+  expect read(two_triangles(each("rings", "r ing", "Ring 1", "string", "")))[0].rings.size == 1
+  both = "Ring,area,ring,latitude,longitude\n1,A,1,0,0\n2,A,1,0,1\n3,A,1,1,0\n"
+  expect read(both)[0].rings.size == 1
+}
