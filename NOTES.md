@@ -52,6 +52,7 @@ Rules 5 and 6 stop where nothing in the file can tell:
 - `cascades` prints each tag as it was when the split happened.
 - Giving a seedling the tag that it has only reads, so it doesn't make a missing index. Any other
   retag that succeeds does, like any `plant`, `mark`, `load` or `survey`, even a repeat.
+- Around the heading `ring`, any white space counts as a space, such as a tab or a no-break space.
 - A ring's label is compared byte for byte, needn't be UTF-8, and may be empty.
 - A ring whose corners are all in one line is accepted, and holds just its edges.
 - A sheet of outlines is refused for its first bad row, or else for its first ring that's too short.

@@ -64,12 +64,15 @@ even if its position or day is missing, blank, unreadable or different, and so d
 So once a tag has passed to another seedling, repeating any of those changes that one.
 
 A sheet of outlines has a row for each corner, with `area`, `latitude`, `longitude` and, for holes
-or separate parts, `ring`. Rows with the same area and ring are joined in order by straight edges,
-the last to the first, and need three different corners. An area holds its edges, and any position
-from which a ray crosses them an odd number of times. A seedling belongs to the first area that
-holds it, or else to `(elsewhere)`. Survival is the percentage of the checked that survived, with
-halves rounded up. Names are any UTF-8 but `(elsewhere)` and `(total)`, and are matched exactly.
-Write `--area=NAME` if one starts with a dash.
+or separate parts, `ring`. A sheet without `ring` is refused if a heading differs from that only by
+capitals or surrounding spaces. Any other heading is spare, even `rings` or `part`.
+
+Rows with the same area and ring are joined in order by straight edges, the last to the first, and
+need three different corners. An area holds its edges, and any position from which a ray crosses
+them an odd number of times. A seedling belongs to the first area that holds it, or else to
+`(elsewhere)`. Survival is the percentage of the checked that survived, with halves rounded up.
+Names are any UTF-8 but `(elsewhere)` and `(total)`, and are matched exactly. Write `--area=NAME` if
+one starts with a dash.
 
 ## How it works
 

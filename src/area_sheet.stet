@@ -1,5 +1,6 @@
 // Reads a sheet of outlines, which has a row for each corner.
 import csv
+import unicode
 import ./atlas { Area }
 import ./edge { Corner }
 import ./notation { Latitude, Longitude }
@@ -16,6 +17,7 @@ pub table Flaw  | message: Str {
 }
 
 pub data BadOutline { line: Size, flaw: Flaw }
+pub data MisspelledRing {}
 
 data Draft { area: Text, first_line: Size, corners: Ring = [] }
 
@@ -24,6 +26,7 @@ pub fn read(sheet: [u8]) -> List<Area> {
   text = char_per_byte(sheet.strip_prefix("\u{feff}") else sheet)
   var rows = csv.named_reader(text, ','), drafts = Map<(Text, Text), Draft>()
   sheets.check_columns(rows, ["area", "latitude", "longitude"])
+  check_ring_heading(rows.names)
   while rows.next() {
     area = read_name(rows.get("area") else panic("the columns were checked")) catch flaw {
       fail BadOutline { line: rows.line, flaw }
@@ -49,10 +52,23 @@ fn char_per_byte(bytes: [u8]) -> Text {
   text
 }
 
-fn read_name(cell: Str) -> Text {
+// Undoes `char_per_byte`, unless the bytes aren't UTF-8.
+fn original_text(cell: Str) -> Text? {
   var bytes = List<u8>()
   for char in cell.chars { bytes.push(u8(Int(char))) }
-  name = bytes.into_text() else fail Flaw.garbled_name
+  bytes.into_text()
+}
+
+// Taking a column such as Ring for a spare one would join each area's rings into one.
+fn check_ring_heading(headings: [Text]) {
+  if headings.has("ring") { return }
+  for heading in headings.filter_map(cell => original_text(cell)) {
+    if unicode.trim(heading).equals_no_case_ascii("ring") { fail MisspelledRing {} }
+  }
+}
+
+fn read_name(cell: Str) -> Text {
+  name = original_text(cell) else fail Flaw.garbled_name
   if name.is_empty() { fail Flaw.empty_name }
   if name == atlas.elsewhere or name == atlas.total { fail Flaw.reserved_name }
   name

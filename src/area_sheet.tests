@@ -74,7 +74,7 @@ test "no capitals or spaces in the heading make two rings pass for one" {
   for before in spaces {
     for after in spaces {
       heading = "{before}{word}{after}"
-      rings = some(read(two_triangles(heading))[0].rings.size) catch _ { none }
+      rings = some(read(two_triangles(heading))[0].rings.size) catch MisspelledRing(_) { none }
       expect rings == if heading == "ring" { some(2) } else { none }
     }
   }

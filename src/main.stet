@@ -257,6 +257,8 @@ fn main() -> u8 {
       sheets.MissingColumn(column) =>
         report(:refused, "the sheet has no column named {column.name}")
       area_sheet.BadOutline(bad) => report(:refused, "line {bad.line}: {bad.flaw.message}")
+      area_sheet.MisspelledRing(_) =>
+        report(:refused, "the heading must be ring, with no capitals or spaces")
       csv.ParseError(e) => report(:refused, "{e}")
       csv.RecordError(e) => report(:refused, "{e}")
       Backward(range) => report(:bad_arguments, range.message)
