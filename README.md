@@ -46,7 +46,7 @@ named outline, and any period. It's written in Stet.
 | `boxes`, `cascades` | Print the tree with its totals, and each split with those that it forced. |
 | `check` | Reads every page, and compares the totals and the index with every seedling. |
 
-Degrees have up to seven decimal places, and days are Gregorian.
+Degrees have up to seven decimal places, and days are Gregorian. No option may be given twice.
 
 The exit code is 1 for a refused tag or sheet, 2 for a wrong argument, 3 for a failed file operation
 and 4 for damaged data. After a 3, the change may or may not have been saved, so run it again before

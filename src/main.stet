@@ -249,7 +249,7 @@ fn damage_text(damage: Damaged) -> Text {
 }
 
 fn main() -> u8 {
-  options = cli.read<Options>("seedlings") catch e { return cli.report(e) }
+  options = cli.read<Options>("seedlings", reject_repeats: true) catch e { return cli.report(e) }
   run(options.folder.path(), options.command) catch failure {
     return match failure {
       Refusal(refusal) => report(:refused, refusal_text(refusal))
