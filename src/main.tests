@@ -733,3 +733,17 @@ test "any option that's given twice is refused, even with the same value" with s
     expect scenarios.read_file_bytes("new/pages") is none
   })
 }
+
+// The first two are "name" and "kind" in Arabic, in Windows-1256.
+test "spare columns don't get a good sheet refused" with scenarios {
+  arabic: List<u8> = [0xc7, 0xd3, 0xe3, ',', 0xe4, 0xe6, 0xda]
+  headings = each(arabic, copy "note,note".bytes)
+  with_three_seedlings(() => {
+    scenarios.write_file("sheet", concat([
+      "tag,latitude,longitude,day,",
+      headings,
+      "\n4,9,38,2026-07-01,juniper,\n",
+    ]))
+    expect output_of("load sheet") == "1 recorded, 0 already known\n"
+  })
+}
