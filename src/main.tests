@@ -1,4 +1,5 @@
 // These tests run the real main on a simulated machine.
+import random
 import server/scenarios { CommandResult, check_all_or_nothing, check_concurrent, run_command }
 
 // Runs a command that has to succeed on the campaign in db, and returns what it prints.
@@ -745,5 +746,73 @@ test "spare columns don't get a good sheet refused" with scenarios {
       "\n4,9,38,2026-07-01,juniper,\n",
     ]))
     expect output_of("load sheet") == "1 recorded, 0 already known\n"
+  })
+}
+
+// Each is a command, a sheet with every column that it reads, and a column that only others read.
+const sheet_readers: List<(Text, Text, Text)> = [
+  ("load", "tag,latitude,longitude,day\n3,11.6,37.39,2026-07-17\n", "status"),
+  ("survey", survey_header + "3,11.6,37.39,2026-07-17,died\n", "ring"),
+  ("report", "area,ring,latitude,longitude\n" + two_squares, "day"),
+  ("list", "area,ring,latitude,longitude\n" + two_squares, "tag"),
+]
+
+fn add_column(edit rows: List<List<List<u8>>>, at: Int, heading: [u8]) {
+  rows[0].insert(at, heading)
+  for edit row in rows[1..] { row.insert(at, ['7']) }
+}
+
+fn cells_of(sheet: Str) -> List<List<List<u8>>> {
+  sheet.lines().map(line => line.split(',').map(cell => copy cell.bytes))
+}
+
+fn run_on_cells(command: Str, rows: [List<List<u8>>], start: Str = "") -> CommandResult {
+  scenarios.write_file("sheet", concat([start, rows.map(row => row.join(",")).join("\r\n")]))
+  run_command("db {command} sheet")
+}
+
+test "spare columns change no answer, wherever they are and however they're headed" (seed: u64)
+    with scenarios {
+  var rng = random.new(seed)
+  with_three_seedlings(() => {
+    for (command, sheet, foreign) in sheet_readers {
+      texts: List<Text> = [foreign, "note", "1 note", "", "Tag", "\"a,\"\"b\"", "\"a\nb\"", "ስም"]
+      var headings: List<List<u8>> = [[0xc7], [0xe4]], rows = cells_of(sheet)
+      for text in texts { headings.push(text.bytes) }
+      plain = run_on_cells(command, rows)
+      for _ in 0..2 + rng.below(12) {
+        at = rng.below(rows[0].size + 1)
+        add_column(edit rows, at, headings[rng.below(headings.size)])
+      }
+
+      start = ["", "\u{feff}", "\n\r\n"][rng.below(3)]
+      expect run_on_cells(command, rows, start) == CommandResult { stdout: plain.stdout }
+    }
+  })
+}
+
+test "a column that the command reads can't be repeated" with scenarios {
+  with_three_seedlings(() => {
+    for (command, sheet, _) in sheet_readers {
+      for heading in cells_of(sheet)[0] {
+        var rows = cells_of(sheet)
+        add_column(edit rows, 0, heading)
+        expect run_on_cells(command, rows)
+          == failure(1, "two columns have the same name, on line 1")
+      }
+    }
+  })
+}
+
+test "a sheet with repeated spare headings is refused at its first bad line" with scenarios {
+  header = "\n\"a\r\nb\",tag,\"a\r\nb\",status"
+  with_three_seedlings(() => {
+    scenarios.write_file("empty", header)
+    scenarios.write_file("unknown", header + "\n,2,,died\n\n,9,,died\n\"")
+    scenarios.write_file("short", header + "\n,2,died\n")
+    expect output_of("survey empty") == "0 recorded, 0 already known\n"
+    expect run_command("db survey unknown") == failure(1, "line 7: no seedling has the tag 9")
+    short = run_command("db survey short")
+    expect short.exit_code == 1 and short.stderr.ends_with("on line 5\n")
   })
 }
