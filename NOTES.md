@@ -63,7 +63,8 @@ Rules 5 and 6 stop where nothing in the file can tell:
   around them. A row that's refused for its former tag is refused even if it would change nothing.
 - If a survey names a seedling twice, its last row wins. Each row that changes its status counts as
   recorded, even when the survey is repeated.
-- A sheet's spare columns needn't be UTF-8, but no two columns may have the same name.
+- A sheet's spare columns needn't be UTF-8, and may share a heading. A column that the command reads
+  can't be repeated. For `survey`, that includes `latitude`, `longitude` and `day`.
 - `init` succeeds again on an empty campaign of the same capacity, and refuses any other campaign.
 - Commands that only read run side by side. One that writes waits for all others, however long. That
   includes a `boxes` whose output nobody is reading.

@@ -24,9 +24,15 @@ data Draft { area: Text, first_line: Size, corners: Ring = [] }
 // The areas are in the order of their first rows.
 pub fn read(sheet: [u8]) -> List<Area> {
   text = char_per_byte(sheet.strip_prefix("\u{feff}") else sheet)
-  var rows = csv.named_reader(text, ','), drafts = Map<(Text, Text), Draft>()
-  sheets.check_columns(rows, ["area", "latitude", "longitude"])
+  columns = sheets.Columns { needed: ["area", "latitude", "longitude"], optional: ["ring"] }
+  var areas = List<Area>()
+  sheets.with_rows(text, columns, (edit rows) => areas = read_rows(edit rows))
+  areas
+}
+
+fn read_rows(edit rows: csv.Reader) -> List<Area> {
   check_ring_heading(rows.names)
+  var drafts = Map<(Text, Text), Draft>()
   while rows.next() {
     area = read_name(rows.get("area") else panic("the columns were checked")) catch flaw {
       fail BadOutline { line: rows.line, flaw }

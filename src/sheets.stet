@@ -20,31 +20,59 @@ pub data Summary { recorded: Size = 0, repeated: Size = 0 }
 pub data RefusedRow { line: Size, refusal: Refusal }
 pub data MissingColumn { name: Text }
 
-// Otherwise a single row with no header would pass for an empty sheet.
-pub fn check_columns(rows: csv.Reader, names: [Text]) {
-  for name in names {
+// The columns that a command reads. Any other is spare.
+pub data Columns { needed: List<Text>, optional: List<Text> = [] }
+
+// Gives `work` a reader whose next row is the first after the header.
+pub fn with_rows<E>(sheet: Str, columns: Columns, work: fn(edit csv.Reader) fails E) {
+  numbered = number_spare_headings(sheet, columns)
+  var rows = csv.named_reader(numbered else sheet, ',')
+
+  // Otherwise a single row with no header would pass for an empty sheet.
+  for name in columns.needed {
     if not rows.names.has(name) { fail MissingColumn { name } }
   }
+
+  work(edit rows)
+}
+
+// The CSV reader refuses any repeated heading. If there's one, this returns a copy of the sheet
+// whose spare headings all differ, with every row still on its line.
+fn number_spare_headings(sheet: Str, columns: Columns) -> Text? {
+  var header = csv.reader(sheet, ',')
+  if not header.next() or Set.of(header.row).size == header.row.size { return none }
+
+  var headings = List<Text>()
+  for at, heading in header.row {
+    is_read = columns.needed.has(heading) or columns.optional.has(heading)
+    headings.push(if is_read { heading } else { "{at} {heading}" })
+  }
+
+  var start = "\n".repeat(header.line - 1), rest = sheet
+  csv.add_exact_row(edit start, headings, ',')
+  for _ in 0..start.count("\n") { rest = rest.cut('\n').1 else "" }
+  start + rest
 }
 
 pub fn record(edit draft: Change, kind: Kind, sheet: Str) -> Summary {
-  var rows = csv.named_reader(sheet, ','), summary = Summary {}
-  check_columns(rows, kind.columns())
-  while rows.next() {
-    is_new = record_row(edit draft, kind, rows) catch Refusal(refusal) {
-      fail RefusedRow { line: rows.line, refusal }
-    }
+  var summary = Summary {}
+  with_rows(sheet, kind.columns(), (edit rows) => {
+    while rows.next() {
+      is_new = record_row(edit draft, kind, rows) catch Refusal(refusal) {
+        fail RefusedRow { line: rows.line, refusal }
+      }
 
-    if is_new { summary.recorded += 1 } else { summary.repeated += 1 }
-  }
+      if is_new { summary.recorded += 1 } else { summary.repeated += 1 }
+    }
+  })
 
   summary
 }
 
-fn Kind.columns(self) -> List<Text> {
+fn Kind.columns(self) -> Columns {
   match self {
-    :plantings => csv.column_names<Planting>()
-    :survey => csv.column_names<Mark>()
+    :plantings => Columns { needed: csv.column_names<Planting>() }
+    :survey => Columns { needed: csv.column_names<Mark>(), optional: csv.column_names<Planting>() }
   }
 }
 
