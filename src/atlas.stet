@@ -11,7 +11,18 @@ pub data Area { name: Text, rings: List<Ring> }
 
 pub fn row_names(areas: [Area]) -> List<Text> { areas.map(area => area.name) + [elsewhere] }
 
-data Contender { row: Size, outline: Outline }
+data Contender { row: Size, extent: Bounds, outline: Outline }
+
+fn Contender.holds(self, point: Point) -> Bool { @extent.has(point) and @outline.holds(point) }
+
+fn Contender.may_hold(self, box: Bounds, max_edges: Int) -> Bool {
+  claim every point: Point {
+    if box.has(point) and @holds(point) { result }
+  }
+
+  @extent.overlaps(box)
+    and (@outline.edge_count() > max_edges or @outline.within(box).uniform_answer() != false)
+}
 
 // A point belongs to the first contender that holds it, or else to `fallback`.
 pub type Atlas {
@@ -33,6 +44,7 @@ pub fn Atlas.new(areas: [Area]) -> Atlas {
   Atlas {
     contenders: List.filled_by(areas.size, row => Contender {
       row,
+      extent: outline.extent_of(areas[row].rings),
       outline: Outline(areas[row].rings),
     }),
     fallback: areas.size,
@@ -43,7 +55,7 @@ pub fn Atlas.new(areas: [Area]) -> Atlas {
 pub fn Atlas.row_of(self, point: Point) -> Size { winner(@contenders, point) else @fallback }
 
 fn winner(contenders: [Contender], point: Point) -> Size? {
-  contenders.first_where(contender => contender.outline.holds(point))?.row
+  contenders.first_where(contender => contender.holds(point))?.row
 }
 
 // The row that every point belongs to, unless that depends on the point.
@@ -55,10 +67,30 @@ pub fn Atlas.only_row(self) -> Size? {
   if @contenders.is_empty() { @fallback } else { none }
 }
 
-pub fn Atlas.may_give(self, row: Size) -> Bool {
-  claim result or every point: Point { @row_of(point) != row }
+// It looks at no more than `max_edges` edges, and says yes if that leaves a doubt.
+pub fn Atlas.may_give(self, row: Size, box: Bounds, max_edges: Int) -> Bool {
+  claim every point: Point {
+    if box.has(point) and @row_of(point) == row { result }
+  }
 
-  @fallback == row or @contenders.any(contender => contender.row == row)
+  @fallback == row or @contenders.any(its => its.row == row and its.may_hold(box, max_edges))
+}
+
+// Narrows the atlas, unless that would mean looking at more than `max_edges` edges.
+pub fn Atlas.within_if_quick(self, box: Bounds, max_edges: Int) -> Atlas? {
+  claim if result is some(narrow) {
+    identical(narrow.areas, @areas) and every point: Point {
+      if box.has(point) { narrow.row_of(point) == @row_of(point) }
+    }
+  }
+
+  var edges = 0
+  for contender in @contenders {
+    if contender.extent.overlaps(box) { edges += contender.outline.edge_count() }
+    if edges > max_edges { return none }
+  }
+
+  @within(box)
 }
 
 // A smaller atlas that gives each point of the box the same row.
@@ -76,11 +108,17 @@ pub fn Atlas.within(self, box: Bounds) -> Atlas {
       }
     }
 
+    if not contender.extent.overlaps(box) { continue }
     narrow = contender.outline.within(box)
     match narrow.uniform_answer() {
-      some(true) => return Atlas { contenders, fallback: contender.row, areas: @areas }
+      some(true) if contender.extent.encloses(box) => return Atlas {
+        contenders,
+        fallback: contender.row,
+        areas: @areas,
+      }
       some(false) => {}
-      none => contenders.push(Contender { row: contender.row, outline: narrow })
+      else =>
+        contenders.push(Contender { row: contender.row, extent: contender.extent, outline: narrow })
     }
   }
 

@@ -1,12 +1,13 @@
 // Counts a period's seedlings by area, and finds where each area's are.
 import ./atlas { Area, Atlas }
-import ./branch
+import ./branch { Link }
 import ./holding
-import ./leaf { Leaf }
+import ./leaf { Spot }
 import ./page_file { PageFile }
+import ./placing
 import ./row_census { Figure }
 import ./soundness { Nodes, census, is_sound_link }
-import ./space { Bounds, Point }
+import ./space { Bounds, Point, everywhere }
 import ./totals { Status, Totals }
 import ./tree { Tree, read_branch, read_leaf, was_read_from }
 
@@ -44,23 +45,39 @@ pub fn count(top: Tree, pages: PageFile, areas: [Area], period: Bounds) -> Break
     }
   }
 
-  var rows = List.filled(areas.size + 1, Totals {}), total = Totals {}
-  add_below(top, pages, Atlas(areas), period, edit rows)
+  map = Atlas(areas)
+  var rows = List.filled(areas.size + 1, Totals {}), unplaced = List<Spot>(), total = Totals {}
+  add_below(top, pages, map, period, edit rows, edit unplaced)
+  add_spots(unplaced, map, period, edit rows)
   for row in rows { total.add(row) }
   Breakdown { rows, total }
 }
 
 spec fn sum_of(rows: [Totals], status: Status) -> Int { rows.sum(row => row.having(status)) }
 
-// Reads only the pages whose boxes meet a border, or an end of the period.
-fn add_below(top: Tree, pages: PageFile, wider: Atlas, period: Bounds, edit rows: List<Totals>) {
+// About how many edges can be looked at in the time that it takes to read a box's pages and place
+// its seedlings. Loading in order leaves thousands of boxes that reach far beyond their seedlings,
+// across most of the areas, and narrowing the atlas to each of those would take minutes.
+fn worth_in_edges(link: Link) -> Int { 2000 + 30 * link.totals.planted() }
+
+// Adds the totals of each box that's quickly seen to be all in one row. The other boxes' spots go
+// in `unplaced`.
+fn add_below(
+  top: Tree,
+  pages: PageFile,
+  wider: Atlas,
+  period: Bounds,
+  edit rows: List<Totals>,
+  edit unplaced: List<Spot>,
+) {
   proved require wider.is_true_in(top.root.bounds)
   claim rows.size == old rows.size
   claim every saved: Nodes {
     every figure: Figure {
       if succeeds and is_trusted(top, saved) {
-        figure.of(rows)
+        figure.of(rows) + row_census.among(unplaced, wider.areas, period, figure)
           == figure.of(old rows)
+            + row_census.among(old unplaced, wider.areas, period, figure)
             + row_census.below(saved, top.root.page, top.level, wider.areas, period, figure)
       }
     }
@@ -69,8 +86,10 @@ fn add_below(top: Tree, pages: PageFile, wider: Atlas, period: Bounds, edit rows
   claim every saved: Nodes {
     every status: Status {
       if succeeds and is_trusted(top, saved) {
-        sum_of(rows, status)
-          == sum_of(old rows, status) + census(saved, top.root.page, top.level, period, status)
+        sum_of(rows, status) + leaf.tally(unplaced, period, status)
+          == sum_of(old rows, status)
+            + leaf.tally(old unplaced, period, status)
+            + census(saved, top.root.page, top.level, period, status)
       }
     }
   }
@@ -96,28 +115,31 @@ fn add_below(top: Tree, pages: PageFile, wider: Atlas, period: Bounds, edit rows
   }
 
   if not period.overlaps(top.root.bounds) { return }
-  map = wider.within(top.root.bounds)
+  narrow = wider.within_if_quick(top.root.bounds, worth_in_edges(top.root))
+  map = narrow else wider
   if map.only_row() is some(row) {
     add_to_row(edit rows, row, top.count(pages, period))
   } else if top.level == 0 {
-    add_leaf(read_leaf(pages, top.root), map, period, edit rows)
+    unplaced.append(read_leaf(pages, top.root).spots.filter(spot => period.has(spot.point)))
   } else {
     page = read_branch(pages, top.root)
     for at, child in page.children {
       invariant every saved: Nodes {
         every figure: Figure {
           if is_trusted(top, saved) {
-            figure.of(rows)
-              == figure.of(old rows) + page.children[..at].sum(
-                done => row_census.below(
-                  saved,
-                  done.page,
-                  top.level - 1,
-                  wider.areas,
-                  period,
-                  figure,
+            figure.of(rows) + row_census.among(unplaced, wider.areas, period, figure)
+              == figure.of(old rows)
+                + row_census.among(old unplaced, wider.areas, period, figure)
+                + page.children[..at].sum(
+                  done => row_census.below(
+                    saved,
+                    done.page,
+                    top.level - 1,
+                    wider.areas,
+                    period,
+                    figure,
+                  )
                 )
-              )
           }
         }
       }
@@ -125,33 +147,43 @@ fn add_below(top: Tree, pages: PageFile, wider: Atlas, period: Bounds, edit rows
       invariant every saved: Nodes {
         every status: Status {
           if is_trusted(top, saved) {
-            sum_of(rows, status)
-              == sum_of(old rows, status) + page.children[..at].sum(
-                done => census(saved, done.page, top.level - 1, period, status)
-              )
+            sum_of(rows, status) + leaf.tally(unplaced, period, status)
+              == sum_of(old rows, status)
+                + leaf.tally(old unplaced, period, status)
+                + page.children[..at].sum(
+                  done => census(saved, done.page, top.level - 1, period, status)
+                )
           }
         }
       }
 
       proof branch.encloses_child(page, child)
-      add_below(Tree { root: child, level: top.level - 1 }, pages, map, period, edit rows)
+      add_below(
+        Tree { root: child, level: top.level - 1 },
+        pages,
+        map,
+        period,
+        edit rows,
+        edit unplaced,
+      )
     }
   }
 }
 
-fn add_leaf(page: Leaf, map: Atlas, period: Bounds, edit rows: List<Totals>) {
-  proved require map.is_true_in(page.bounds)
+fn add_spots(spots: [Spot], map: Atlas, period: Bounds, edit rows: List<Totals>) {
+  proved require map.is_true_in(everywhere)
   claim rows.size == old rows.size
   claim every figure: Figure {
-    figure.of(rows) == figure.of(old rows) + row_census.among(page.spots, map.areas, period, figure)
+    figure.of(rows) == figure.of(old rows) + row_census.among(spots, map.areas, period, figure)
   }
 
   claim every status: Status {
-    sum_of(rows, status) == sum_of(old rows, status) + leaf.tally(page.spots, period, status)
+    sum_of(rows, status) == sum_of(old rows, status) + leaf.tally(spots, period, status)
   }
 
-  for spot in page.spots {
-    if period.has(spot.point) { add_to_row(edit rows, map.row_of(spot.point), spot.totals) }
+  placed = placing.rows_of(spots.map(spot => spot.point), map)
+  for at, spot in spots {
+    if period.has(spot.point) { add_to_row(edit rows, placed[at], spot.totals) }
   }
 }
 
@@ -169,17 +201,40 @@ fn add_to_row(edit rows: List<Totals>, row: Size, added: Totals) {
   rows[row].add(added)
 }
 
-// The points of the seedlings that one row counts. It reads only the pages that may have some.
-pub fn points_of(
-  top: Tree,
-  pages: PageFile,
-  wider: Atlas,
-  period: Bounds,
-  row: Size,
-) -> List<Point> {
-  proved require wider.is_true_in(top.root.bounds)
+// The points of the seedlings that one row counts.
+pub fn points_of(top: Tree, pages: PageFile, map: Atlas, period: Bounds, row: Size) -> List<Point> {
+  proved require every box: Bounds { map.is_true_in(box) }
 
   // It misses no point where the row has a seedling.
+  claim every saved: Nodes {
+    every point: Point {
+      if succeeds
+          and is_trusted(top, saved)
+          and period.has(point)
+          and holding.row_of(map.areas, point) == row
+          and row_census.is_planted(saved, top.root.page, top.level, point) {
+        result.has(point)
+      }
+    }
+  }
+
+  near = points_near(top, pages, map, period, row)
+  placed = placing.rows_of(near, map)
+  var points = List<Point>()
+  for at, point in near {
+    invariant every done in near[..at] {
+      if holding.row_of(map.areas, done) == row { points.has(done) }
+    }
+
+    if placed[at] == row { points.push(point) }
+  }
+
+  points
+}
+
+// The period's points in each leaf that may have some of the row's. It reads no other leaf.
+fn points_near(top: Tree, pages: PageFile, wider: Atlas, period: Bounds, row: Size) -> List<Point> {
+  proved require wider.is_true_in(top.root.bounds)
   claim every saved: Nodes {
     every point: Point {
       if succeeds
@@ -204,11 +259,13 @@ pub fn points_of(
   }
 
   if not period.overlaps(top.root.bounds) { return [] }
-  map = wider.within(top.root.bounds)
-  if not map.may_give(row) { return [] }
+  max_edges = worth_in_edges(top.root)
+  narrow = wider.within_if_quick(top.root.bounds, max_edges)
+  map = narrow else wider
+  if not map.may_give(row, top.root.bounds, max_edges) { return [] }
   if top.level == 0 {
     in_leaf = read_leaf(pages, top.root).spots.map(spot => spot.point)
-    return in_leaf.filter(point => period.has(point) and map.row_of(point) == row)
+    return in_leaf.filter(point => period.has(point))
   }
 
   page = read_branch(pages, top.root)
@@ -227,7 +284,7 @@ pub fn points_of(
       }
     }
 
-    points.append(points_of(Tree { root: child, level: top.level - 1 }, pages, map, period, row))
+    points.append(points_near(Tree { root: child, level: top.level - 1 }, pages, map, period, row))
   }
 
   points

@@ -1,9 +1,14 @@
 // One straight edge of an outline. All of the arithmetic is in whole numbers, so it's exact.
+import time
 import ./holding
 import ./space { Bounds, Latitude, Longitude, Point }
 
 pub data Corner { latitude: Latitude, longitude: Longitude }
 pub data Edge { south: Corner, north: Corner } where south.latitude <= north.latitude
+
+pub fn Corner.on(self, day: time.DayNumber) -> Point {
+  Point { latitude: @latitude, longitude: @longitude, day }
+}
 
 pub fn Edge.between(a: Corner, b: Corner) -> Edge {
   claim every point: Point { result.has(point) == holding.is_between(a, b, point) }

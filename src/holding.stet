@@ -2,7 +2,7 @@
 import ./atlas { Area }
 import ./edge { Corner }
 import ./outline { Ring }
-import ./space { Point }
+import ./space { Bounds, Point }
 
 // The first area that holds the point, or else the row after the last area's.
 pub spec fn row_of(areas: [Area], point: Point) -> Int {
@@ -47,4 +47,50 @@ pub spec fn passes_east(a: Corner, b: Corner, point: Point) -> Bool {
 pub spec fn turn(a: Corner, b: Corner, point: Point) -> Int {
   (a.longitude - point.longitude) * (b.latitude - point.latitude)
     - (a.latitude - point.latitude) * (b.longitude - point.longitude)
+}
+
+// The box has each corner, on the point's day.
+pub spec fn surrounds(box: Bounds, ring: [Corner], point: Point) -> Bool {
+  every corner in ring { box.has(corner.on(point.day)) }
+}
+
+// An area holds nothing outside a box around its corners.
+pub proof fn stays_in_box(rings: [Ring], box: Bounds, point: Point) {
+  require every ring in rings { surrounds(box, ring, point) }
+  require not box.has(point)
+  decreases rings.size
+  claim not holds(rings, point)
+
+  if rings.last() is some(ring) {
+    stays_in_box(rings[..rings.size - 1], box, point)
+    crossings_from_outside(ring, ring.size, box, point)
+    prove not is_on_ring(ring, point)
+    prove crossings(ring, point) % 2 == 0
+  }
+}
+
+// A ray from outside the box crosses the first sides an odd number of times just if it comes from
+// the west, and they end across it from where they began.
+proof fn crossings_from_outside(ring: [Corner], count: Int, box: Bounds, point: Point) {
+  require 0 <= count <= ring.size and surrounds(box, ring, point) and not box.has(point)
+  decreases count
+  claim (sides(ring)[..count].count(side => passes_east(side.0, side.1, point)) % 2 == 1)
+    == (count > 0
+      and point.longitude < box.low.longitude
+      and is_level(ring[0], sides(ring)[count - 1].1, point))
+
+  if count > 0 {
+    crossings_from_outside(ring, count - 1, box, point)
+    (a, b) = sides(ring)[count - 1]
+    side_from_outside(a, b, box, point)
+  }
+}
+
+spec fn is_level(a: Corner, b: Corner, point: Point) -> Bool {
+  (a.latitude > point.latitude) != (b.latitude > point.latitude)
+}
+
+proof fn side_from_outside(a: Corner, b: Corner, box: Bounds, point: Point) {
+  require box.has(a.on(point.day)) and box.has(b.on(point.day)) and not box.has(point)
+  claim passes_east(a, b, point) == (point.longitude < box.low.longitude and is_level(a, b, point))
 }

@@ -1,7 +1,7 @@
 // The positions that one area holds.
 import ./edge { Corner, Edge }
 import ./holding
-import ./space { Bounds, Latitude, Point }
+import ./space { Bounds, Latitude, Point, everywhere }
 
 // The last corner joins the first.
 pub type Ring = List<Corner>
@@ -45,6 +45,37 @@ fn edges_of(ring: [Corner]) -> List<Edge> {
 
   List.filled_by(ring.size, at => Edge.between(ring[at], ring[(at + 1) % ring.size]))
 }
+
+// A box around the rings, on every day.
+pub fn extent_of(rings: [Ring]) -> Bounds {
+  claim every point: Point {
+    if holding.holds(rings, point) { result.has(point) }
+  }
+
+  corners = rings.flat_map(ring => ring)
+  first = corners.first() else return everywhere
+  var box = Bounds { low: first.on(everywhere.low.day), high: first.on(everywhere.high.day) }
+  for at, corner in corners {
+    invariant box.low.day == everywhere.low.day and box.high.day == everywhere.high.day
+    invariant every done in corners[..at] { box.has(done.on(everywhere.low.day)) }
+
+    box = box.grown_to(corner.on(everywhere.low.day))
+  }
+
+  prove every ring in rings {
+    every corner in ring { corners.has(corner) }
+  }
+
+  prove every point: Point {
+    if not box.has(point) { not holding.holds(rings, point) }
+  } by {
+    holding.stays_in_box(rings, box, point)
+  }
+
+  box
+}
+
+pub fn Outline.edge_count(self) -> Size { @edges.size }
 
 pub fn Outline.holds(self, point: Point) -> Bool {
   if @edges.any(edge => edge.has(point)) { return true }

@@ -18,3 +18,6 @@ try_crews() {
 try_crews 1 500000 0
 try_crews 3 400000 0.001
 try_crews 2 50000 0.3
+
+# One crew works across everything from the west, while another does from the south.
+try_layout 'y = 4 + 6.3 * (i % 2 ? rand() : i / 1e6); x = 34 + 8.1 * (i % 2 ? i / 1e6 : rand())'
