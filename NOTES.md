@@ -1,7 +1,9 @@
 # Notes
 
 ## Open questions
-None.
+- **Should a survey refuse a heading such as `Latitude` or `Day`, as `report` does `Ring`?**
+  It's assumed not, since spare columns are ignored whatever their headings. The rows of such a
+  survey then go by their tags alone, so rule 13 doesn't protect them.
 
 ## Rules that must always hold
 1. Child boxes cover their parent exactly, with no overlap.

@@ -60,8 +60,8 @@ twice. If it really is another one, plant it under a spare tag and retag it.
 
 A survey is refused too if a row has a seedling's former tag with its very `latitude`, `longitude`
 and `day`, unless the tag's present holder has those as well. Every other row goes by its tag alone,
-even if its position or day is missing, blank, unreadable or different, and so do `mark` and `retag`.
-So once a tag has passed to another seedling, repeating any of those changes that one.
+even if its position or day is missing, blank, unreadable or different, and so do `mark` and
+`retag`. So those aren't safe to repeat once the tag has passed to another seedling.
 
 A sheet of outlines has a row for each corner, with `area`, `latitude`, `longitude` and, for holes
 or separate parts, `ring`. A sheet without `ring` is refused if a heading differs from that only by
@@ -88,24 +88,35 @@ Each page has a version, the number of the change that last wrote it, and whatev
 page names that too. A campaign from before versions, the index or retags still opens, but once it
 has been changed, the older program reports it as damaged.
 
-A report narrows the outlines to each box on its way down the tree, and uses a box's totals once no
-border goes through it. `list --area` finds the area's positions in the same way, and then their
-tags in the index. A campaign gets that from the first command that writes once it has 64 pages.
-Until then, and without `--area`, `list` reads the whole register.
+A report narrows the outlines to each box on its way down the tree, unless reading the box would be
+quicker, and uses a box's totals once it sees that no border goes through it. The seedlings of the
+other leaves are given their areas all together, by where they stand. `list --area` finds the area's
+positions in the same way, and then their tags in the index. A campaign gets that from the first
+command that writes once it has 64 pages. Until then, and without `--area`, `list` reads the whole
+register.
 
 To read the code, start at src/campaign.stet, and then src/tree_editor.stet for the cascade.
 `stet doc src/tree_editor.stet --code` prints that without its proofs. For outlines, start at
-src/breakdown.stet and src/listing.stet.
+src/breakdown.stet, src/listing.stet and src/placing.stet.
 
-A million seedlings take about 2 s to load, and 175 MB of disk, or 395 MB if they all lie along one
-diagonal line. A wide count then takes about 30 ms. A sheet is held in memory until it's saved, at
-350 MB for a million rows. For a million seedlings, `check` needs 80 MB and `list` 200 MB, and a
-retag takes under 10 ms, or 30 ms if they all share one position.
+These figures are for a million seedlings, planted 20 at a time on days scattered over eight
+seasons, and a grid of 1,000 neighboring areas of 500 corners. A small site has about 300 seedlings.
 
-With 1,000 areas of 500 corners, `report` and `list` each take about a second. A report took up to
-11 s on seedlings loaded from south to north, and 54 s when every edge spanned the whole campaign.
-For a site of 300 seedlings, each reads about 2 MB or less, but a report for a period also reads
-what `count` does for it.
+| Layout, in order of loading | Disk | `report` | `list` | `list --area` | A small site reads |
+|-|-|-|-|-|-|
+| At random over all the areas | 140 MB | 0.9 s | 0.9 s | 0.2 to 0.9 s | 0.3 to 2 MB |
+| Filling each area in turn | 170 MB | 0.9 s | 1 s | 0.4 to 1 s | 3.5 MB |
+| Along a road northeast, for 150 km | 205 MB | 0.8 s | 0.7 s | 0.6 to 0.9 s | 8.5 MB |
+| Along a road due east, for 110 km | 175 MB | 0.8 s | 0.7 s | 0.5 to 0.9 s | 8 MB |
+
+The slowest `--area` is `(elsewhere)`. A report for a period also reads what `count` does for it.
+Other outlines can take longer: up to 30 s on the random layout when every edge spanned the whole
+campaign, and up to 25 s on the roads with 100,000 plots.
+
+The random layout takes about 2 s to load, and a wide count then takes about 30 ms. A sheet is held
+in memory until it's saved, at 350 MB for a million rows. `check` needs 80 MB, and `report` and
+`list` 155 MB. A retag takes under 10 ms, or 30 ms if all million share one position. A million on
+one exact diagonal line took from 395 to 790 MB of disk, depending on their days and order.
 
 ## What's proved, and what's only tested
 
@@ -122,6 +133,8 @@ wrong refusal, a false report of damage, a panic or a long wait.
   one from its old status to the new, going by the position and status in the register.
 - A planting or a mark is skipped only if the register says that it has it already. Otherwise it's
   given to both the tree and the register.
+- A mark that comes with a position and a day changes a seedling planted elsewhere, or on another
+  day, only if the history of retags says that no seedling gave up that tag at that position and day.
 - A retag changes no box or total of the tree, which is all that counts and reports go by. It asks
   the register to remove just the old tag, and to add that seedling, with the same position, day and
   status, under a tag that the register says is free.
@@ -159,10 +172,13 @@ NOTES.md says what can't be noticed.
   a tag which it finds isn't planted again.
 - That the register and the index carry out a retag, and change no other seedling.
 - That the history of retags finds each one, and so that no seedling is planted again under its old
-  tag. It's only proved that a planting which it finds isn't counted.
+  tag, and no old survey marks another. It's only proved that a planting or a mark which it finds
+  isn't recorded.
 - That the register and the index give a list each of its seedlings once, and so that it names
   exactly those that a report counts.
 - That a ray in another direction gives the same areas, and that a small site takes few pages.
+- That reports and lists are quick whatever the order of loading. Seven ordered layouts of a million
+  seedlings are timed.
 - That arguments and sheets are read and passed on rightly, and that counts, reports, lists and the
   history are printed rightly. These are compared with plain lists, and with awk on a million
   seedlings.
