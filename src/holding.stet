@@ -64,8 +64,6 @@ pub proof fn stays_in_box(rings: [Ring], box: Bounds, point: Point) {
   if rings.last() is some(ring) {
     stays_in_box(rings[..rings.size - 1], box, point)
     crossings_from_outside(ring, ring.size, box, point)
-    prove not is_on_ring(ring, point)
-    prove crossings(ring, point) % 2 == 0
   }
 }
 

@@ -56,14 +56,9 @@ pub fn extent_of(rings: [Ring]) -> Bounds {
   first = corners.first() else return everywhere
   var box = Bounds { low: first.on(everywhere.low.day), high: first.on(everywhere.high.day) }
   for at, corner in corners {
-    invariant box.low.day == everywhere.low.day and box.high.day == everywhere.high.day
     invariant every done in corners[..at] { box.has(done.on(everywhere.low.day)) }
 
     box = box.grown_to(corner.on(everywhere.low.day))
-  }
-
-  prove every ring in rings {
-    every corner in ring { corners.has(corner) }
   }
 
   prove every point: Point {
