@@ -816,3 +816,57 @@ test "a sheet with repeated spare headings is refused at its first bad line" wit
     expect short.exit_code == 1 and short.stderr.ends_with("on line 5\n")
   })
 }
+
+// One that died stands between the two squares, and one that survived in each.
+fn with_seedlings_in_a_row(scene: fn()) {
+  scenarios.run(main, autostart: false, () => {
+    scenarios.write_file(
+      "planted",
+      "tag,latitude,longitude,day,,\n"
+        + "1,9.5,38.5,2026-08-01,,\n2,9.5,39.5,2026-08-01,,\n3,9.5,40.5,2026-08-01,,\n",
+    )
+    scenarios.write_file(
+      "visit",
+      "tag,Latitude,Longitude,Day,status\n1,9.5,38.5,2026-11-02,survived\n"
+        + "2,9.5,39.5,2026-11-02,died\n3,9.5,40.5,2026-11-02,survived\n",
+    )
+    expect output_of("init") == ""
+    expect output_of("load planted") == "3 recorded, 0 already known\n"
+    expect output_of("survey visit") == "3 recorded, 0 already known\n"
+    scene()
+  })
+}
+
+test "two like headings don't let a column headed Ring pass for spare" with scenarios {
+  (header, spare_cells) = each(
+    ("area,Ring,latitude,longitude,,", ",,"),
+    ("area, ring,latitude,longitude,note,note", ",slope,dry"),
+    ("area,Ring,latitude,longitude,Ring", ",7"),
+  )
+  with_seedlings_in_a_row(() => {
+    scenarios.write_file("areas", "{header}\n" + two_squares.replace("\n", "{spare_cells}\n"))
+    for command in ["report", "list"] {
+      expect run_command("db {command} areas")
+        == failure(1, "the heading must be ring, with no capitals or spaces")
+    }
+  })
+}
+
+test "Ring beside ring is spare, as are rings and 1 Ring, and they may be repeated" with scenarios {
+  header = "area,planted,survived,died,unchecked,survival\n"
+  with_seedlings_in_a_row(() => {
+    scenarios.write_file(
+      "beside",
+      "area,ring,latitude,longitude,Ring,Ring\n" + two_squares.replace("\n", ",7,7\n"),
+    )
+    expect output_of("report beside")
+      == header + "A,2,2,0,0,100.0\n(elsewhere),1,0,1,0,0.0\n(total),3,2,1,0,66.7\n"
+
+    scenarios.write_file(
+      "spare",
+      "area,1 Ring,latitude,longitude,rings,rings\nA,1,9,38,1,1\nA,2,9,39,2,2\nA,3,10,39,3,3\n",
+    )
+    expect output_of("report spare")
+      == header + "A,1,1,0,0,100.0\n(elsewhere),2,1,1,0,50.0\n(total),3,2,1,0,66.7\n"
+  })
+}
