@@ -1,3 +1,4 @@
+import random
 import ./samples { ring }
 
 const degree = 10_000_000
@@ -84,4 +85,26 @@ test "any other heading is spare, and so is Ring beside ring" {
   expect read(two_triangles(each("rings", "r ing", "Ring 1", "string", "")))[0].rings.size == 1
   both = "Ring,area,ring,latitude,longitude\n1,A,1,0,0\n2,A,1,0,1\n3,A,1,1,0\n"
   expect read(both)[0].rings.size == 1
+}
+
+test "whatever its other columns, a sheet with a misspelled ring needs a ring too" (seed: u64) {
+  misspellings: List<Text> = ["Ring", "RING", " ring", "ring\t", "\u{a0}rinG "]
+  others: List<Text> = ["", "note", "rings", "1 Ring", "Area", "\"a,b\"", "ስም"]
+  spare = misspellings + others
+  var rng = random.new(seed)
+  for label in spare + ["ring"] {
+    var rows = two_triangles(label).lines().map(line => copy line)
+    var is_misspelled = misspellings.has(label)
+    for _ in 0..rng.below(6) {
+      (heading, goes_first) = (spare[rng.below(spare.size)], rng.below(2) == 0)
+      if misspellings.has(heading) { is_misspelled = true }
+      for at, edit row in rows {
+        cell = if at == 0 { heading } else { "{at}" }
+        row = if goes_first { "{cell},{row}" } else { "{row},{cell}" }
+      }
+    }
+
+    rings = some(read(rows.join("\n"))[0].rings.size) catch MisspelledRing(_) { none }
+    expect rings == if label == "ring" { some(2) } else if is_misspelled { none } else { some(1) }
+  }
 }

@@ -791,6 +791,44 @@ test "spare columns change no answer, wherever they are and however they're head
   })
 }
 
+// Makes one of the mistakes that can get a sheet refused, in its header or in a row.
+fn spoil(edit rows: List<List<List<u8>>>, edit rng: random.Rng) {
+  (line, at) = (1 + rng.below(rows.size - 1), rng.below(rows[0].size))
+  heading = copy rows[0][at]
+  match rng.below(6) {
+    0 => rows[0][at] = heading.upper_ascii()
+    1 => rows[0][at] = concat([" ", heading])
+    2 => add_column(edit rows, 0, heading)
+    3 => rows[line][at] = []
+    4 => rows[line][at] = ['"']
+    else => rows[line].push(['7'])
+  }
+}
+
+test "whether spare columns share a heading changes no answer, refusal or line" (seed: u64)
+    with scenarios {
+  var rng = random.new(seed)
+  with_three_seedlings(() => {
+    for (command, sheet, foreign) in sheet_readers {
+      for _ in 0..6 {
+        var alike = cells_of(sheet)
+        spoil(edit alike, edit rng)
+        var unlike = copy alike
+        headings: List<Text> = [foreign, "", "note", "Ring", "Day", "a\r\nb", "\u{feff}tag"]
+        heading = headings[rng.below(headings.size)]
+        for suffix in ["", " again", " once more"].first_items(2 + rng.below(2)) {
+          at = rng.below(alike[0].size + 1)
+          add_column(edit alike, at, "\"{heading}\"")
+          add_column(edit unlike, at, "\"{heading}{suffix}\"")
+        }
+
+        start = ["", "\u{feff}", "\n\r\n"][rng.below(3)]
+        expect run_on_cells(command, alike, start) == run_on_cells(command, unlike, start)
+      }
+    }
+  })
+}
+
 test "a column that the command reads can't be repeated" with scenarios {
   with_three_seedlings(() => {
     for (command, sheet, _) in sheet_readers {
