@@ -26,6 +26,9 @@
 12. A retag changes no figure of any `count` or `report`.
 13. A survey row with a seedling's former tag, position and day never marks one planted elsewhere or
     on another day.
+14. A sheet of outlines with no `ring` column, and a heading that differs from that only by capitals
+    or surrounding spaces, is refused whatever other columns it has.
+15. Whether two spare columns share a heading changes no command's answer, refusal or line number.
 
 Rules 5 and 6 stop where nothing in the file can tell:
 - Damage is noticed when a page is read. A command that doesn't need that page answers rightly.
