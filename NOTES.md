@@ -1,9 +1,7 @@
 # Notes
 
 ## Open questions
-- **Should a survey refuse a heading such as `Latitude` or `Day`, as `report` does `Ring`?**
-  It's assumed not, since spare columns are ignored whatever their headings. The rows of such a
-  survey then go by their tags alone, so rule 13 doesn't protect them.
+None.
 
 ## Rules that must always hold
 1. Child boxes cover their parent exactly, with no overlap.
@@ -24,8 +22,8 @@
     standard output.
 11. A retagged seedling keeps its position, day and status, and no other seedling changes.
 12. A retag changes no figure of any `count` or `report`.
-13. A survey row with a seedling's former tag, position and day never marks one planted elsewhere or
-    on another day.
+13. A survey row with a seedling's former tag, position and day, under their exact headings, never
+    marks one planted elsewhere or on another day.
 14. A sheet of outlines with no `ring` column, and a heading that differs from that only by capitals
     or surrounding spaces, is refused whatever other columns it has.
 15. Whether two spare columns share a heading changes no command's answer, refusal or line number.

@@ -63,6 +63,10 @@ and `day`, unless the tag's present holder has those as well. Every other row go
 even if its position or day is missing, blank, unreadable or different, and so do `mark` and
 `retag`. So those aren't safe to repeat once the tag has passed to another seedling.
 
+Only those three exact headings guard against an old survey. A column headed `Latitude`, `Longitude`
+or `Day` is spare, and doesn't get the survey refused. Without all three exact headings, its rows go
+by their tags alone.
+
 A sheet of outlines has a row for each corner, with `area`, `latitude`, `longitude` and, for holes
 or separate parts, `ring`. A sheet without `ring` is refused if a heading differs from that only by
 capitals or surrounding spaces. Any other heading is spare, even `rings` or `part`.

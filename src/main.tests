@@ -691,6 +691,17 @@ test "a survey may give the position and day of the visit, or none" with scenari
   })
 }
 
+test "only the exact headings guard against an old survey" with scenarios {
+  place = "{each("latitude", "Latitude")},{each("longitude", "Longitude")},{each("day", "Day")}"
+  spare = each("note,team", "note,note")
+  with_reused_tag(() => {
+    scenarios.write_file("old", "tag,{place},status,{spare}\n1071,9.2,38.7,2026-08-01,died,,\n")
+    is_guarded = place == "latitude,longitude,day"
+    expect run_command("db survey old").exit_code == if is_guarded { 1 } else { 0 }
+    expect output_of("show 1071").ends_with(if is_guarded { "unchecked\n" } else { "died\n" })
+  })
+}
+
 const two_squares =
   "A,1,9,38\nA,1,9,39\nA,1,10,39\nA,1,10,38\n" + "A,2,9,40\nA,2,9,41\nA,2,10,41\nA,2,10,40\n"
 
