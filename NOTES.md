@@ -13,20 +13,23 @@ None.
 5. No seedling is counted twice, even if we repeat a command or two of us work at once.
 6. A damaged page is reported, and never counted. That includes one that has gone back to an older
    version, with a good checksum.
-7. Each row of a report is what we'd get by checking every seedling against the outlines.
-8. Each seedling of the period belongs to exactly one row above `(total)`: the first area that holds
-   it, or else `(elsewhere)`. Those rows add up to `(total)`, which agrees with `count`.
-9. `list` names exactly the seedlings that `report` counts for the same area, status and period,
+7. A report is what we'd get by checking every seedling of the period against the outlines. Each
+   belongs to exactly one row above `(total)`: the first area that holds it, or else `(elsewhere)`.
+   Those rows add up to `(total)`, which agrees with `count`.
+8. `list` names exactly the seedlings that `report` counts for the same area, status and period,
    each once.
-10. `report` and `list` only read. If they meet a refusal or a damaged page, they print nothing on
-    standard output.
-11. A retagged seedling keeps its position, day and status, and no other seedling changes.
-12. A retag changes no figure of any `count` or `report`.
-13. A survey row with a seedling's former tag, position and day, under their exact headings, never
+9. `report` and `list` only read. If they meet a refusal or a damaged page, they print nothing on
+   standard output.
+10. A retag changes just one seedling's tag. That seedling keeps its position, day and status, no
+    other seedling changes, and nor does any figure of a `count` or a `report`.
+11. A survey row with a seedling's former tag, position and day, under their exact headings, never
     marks one planted elsewhere or on another day.
-14. A sheet of outlines with no `ring` column, and a heading that differs from that only by capitals
-    or surrounding spaces, is refused whatever other columns it has.
-15. Whether two spare columns share a heading changes no command's answer, refusal or line number.
+12. A sheet of outlines with no `ring` column, and a heading that differs from that only by capitals
+    or surrounding white space, is refused whatever other columns it has. White space includes a tab
+    and a UTF-8 no-break space.
+13. A sheet's spare columns needn't be UTF-8, and whether two of them share a heading changes no
+    command's answer, refusal or line number. A column that the command reads can't be repeated. For
+    `survey`, that includes `latitude`, `longitude` and `day`.
 
 Rules 5 and 6 stop where nothing in the file can tell:
 - Damage is noticed when a page is read. A command that doesn't need that page answers rightly.
@@ -55,7 +58,6 @@ Rules 5 and 6 stop where nothing in the file can tell:
 - `cascades` prints each tag as it was when the split happened.
 - Giving a seedling the tag that it has only reads, so it doesn't make a missing index. Any other
   retag that succeeds does, like any `plant`, `mark`, `load` or `survey`, even a repeat.
-- Around the heading `ring`, any white space counts as a space, such as a tab or a no-break space.
 - A ring's label is compared byte for byte, needn't be UTF-8, and may be empty.
 - A ring whose corners are all in one line is accepted, and holds just its edges.
 - A sheet of outlines is refused for its first bad row, or else for its first ring that's too short.
@@ -66,8 +68,6 @@ Rules 5 and 6 stop where nothing in the file can tell:
   around them. A row that's refused for its former tag is refused even if it would change nothing.
 - If a survey names a seedling twice, its last row wins. Each row that changes its status counts as
   recorded, even when the survey is repeated.
-- A sheet's spare columns needn't be UTF-8, and may share a heading. A column that the command reads
-  can't be repeated. For `survey`, that includes `latitude`, `longitude` and `day`.
 - `init` succeeds again on an empty campaign of the same capacity, and refuses any other campaign.
 - Commands that only read run side by side. One that writes waits for all others, however long. That
   includes a `boxes` whose output nobody is reading.
