@@ -170,6 +170,44 @@ test "boxes and check describe the tree" with scenarios {
   })
 }
 
+const nine_seedlings = """
+  tag,latitude,longitude,day,status
+  1,9.01,38.71,2026-07-01,survived
+  2,9.02,38.72,2026-07-02,died
+  3,9.03,38.73,2026-07-03,survived
+  4,9.04,38.74,2026-07-04,unchecked
+  5,9.05,38.75,2026-07-05,died
+  6,9.06,38.76,2026-07-06,survived
+  7,9.07,38.77,2026-07-07,survived
+  8,9.08,38.78,2026-07-08,unchecked
+  9,9.09,38.79,2026-07-09,died
+
+  """
+
+test "count, show, boxes, cascades and check describe a campaign's first split" with scenarios {
+  scenarios.run(main, autostart: false, () => {
+    scenarios.write_file("sheet", nine_seedlings)
+    expect output_of("init --capacity 8") == ""
+    expect output_of("load sheet") == "9 recorded, 0 already known\n"
+    expect output_of("survey sheet") == "7 recorded, 2 already known\n"
+    expect output_of("count --south 9.02 --east 38.78 --to 2026-07-07")
+      == "6 planted, 3 survived, 2 died, 1 unchecked\n"
+    expect output_of("show 5") == "seedling 5: planted at 9.05 38.75 on 2026-07-05, died\n"
+
+    rest = "-180 to 180, 0000-01-01 to 9999-12-31"
+    expect output_of("boxes") == """
+      page 4 [-90 to 90, {rest}]: 9 planted, 4 survived, 3 died, 2 unchecked
+        page 1 [-90 to 9.0499999, {rest}]: 4 planted, 2 survived, 1 died, 1 unchecked
+        page 3 [9.05 to 90, {rest}]: 5 planted, 2 survived, 2 died, 1 unchecked
+
+      """
+    expect output_of("cascades")
+      == "seedling 9: page 1 (level 0) split off page 3 at latitude 9.05,"
+        + " 4 | 5 entries, 3 cuts weighed, 0 forced\n"
+    expect output_of("check") == "ok: seedlings 9, boxes 3, splits 1 (0 forced)\n"
+  })
+}
+
 // The road's first 36 seedlings, with the fifth dead, as saved before pages had versions.
 const unversioned_pages: [u8] = embed "golden/unversioned.pages"
 
