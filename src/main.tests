@@ -128,18 +128,28 @@ fn road_sheet(first: Int, last: Int) -> Text {
   sheet
 }
 
-// The root is full, and the road's next seedling sets off a cascade.
-fn with_full_root(scene: fn()) {
+// An area that holds the road's first 20 seedlings.
+const roadside = "area,latitude,longitude\nA,9,38\nA,9.02,38.02\nA,9.02,38\n"
+
+// Lengths of road that leave the campaign in a state worth testing.
+const full_root = 36        // The next seedling sets off a cascade.
+const almost_indexed = 100  // The next load makes the index.
+const indexed = 120
+
+// Loads this many seedlings from the sheet "road". The sheet "more" has the next two, and "areas"
+// has the roadside.
+fn with_road(length: Int, scene: fn()) {
   scenarios.run(main, autostart: false, () => {
-    scenarios.write_file("road", road_sheet(1, 36))
-    scenarios.write_file("more", road_sheet(37, 38))
+    scenarios.write_file("road", road_sheet(1, length))
+    scenarios.write_file("more", road_sheet(length + 1, length + 2))
+    scenarios.write_file("areas", roadside)
     for command in ["init --capacity 8", "load road"] { _ = output_of(command) }
     scene()
   })
 }
 
 test "a cascade is recorded, upward and then downward" with scenarios {
-  with_full_root(() => {
+  with_road(full_root, () => {
     before = output_of("cascades")
     _ = output_of("load more")
 
@@ -157,9 +167,8 @@ test "a cascade is recorded, upward and then downward" with scenarios {
 }
 
 test "boxes and check describe the tree" with scenarios {
-  scenarios.run(main, autostart: false, () => {
-    scenarios.write_file("road", road_sheet(1, 9))
-    for command in ["init --capacity 8", "load road", "mark 5 died"] { _ = output_of(command) }
+  with_road(9, () => {
+    _ = output_of("mark 5 died")
     rest = "-180 to 180, 0000-01-01 to 9999-12-31"
     expect output_of("boxes").lines() == [
       "page 4 [-90 to 90, {rest}]: 9 planted, 0 survived, 1 died, 8 unchecked",
@@ -260,23 +269,17 @@ test "a leaf with old marks is refused, though its totals are right" with scenar
 const whole_state: List<Text> = ["db boxes", "db cascades", "db check"]
 
 test "whatever fails, a cascade is all there or not there at all" with scenarios {
-  with_full_root(() => check_all_or_nothing("db load more", reads: whole_state))
+  with_road(full_root, () => check_all_or_nothing("db load more", reads: whole_state))
 }
 
 test "whatever fails, a survey is all there or not there at all" with scenarios {
-  with_full_root(() => check_all_or_nothing("db survey road", reads: whole_state))
+  with_road(full_root, () => check_all_or_nothing("db survey road", reads: whole_state))
 }
 
-// The shorter road is one that gets its index from this load.
 test "whatever fails, the index stays in step with the register" with scenarios {
   set_time_limit(120s)
-  length = each(100, 120)
-  scenarios.run(main, autostart: false, () => {
-    scenarios.write_file("road", road_sheet(1, length))
-    scenarios.write_file("more", road_sheet(length + 1, length + 2))
-    for command in ["init --capacity 8", "load road"] { _ = output_of(command) }
-    check_all_or_nothing("db load more", reads: ["db check"])
-  })
+  length = each(almost_indexed, indexed)
+  with_road(length, () => check_all_or_nothing("db load more", reads: ["db check"]))
 }
 
 test "whatever fails, a new campaign is whole or absent" with scenarios {
@@ -293,7 +296,10 @@ table Concurrent | arguments: Str {
 test "two commands at once act as if one ran after the other" with scenarios {
   set_time_limit(120s)
   (first, second) = (each(Concurrent.all), each(Concurrent.all))
-  with_full_root(() => check_concurrent(first.arguments, second.arguments, reads: whole_state))
+  with_road(
+    full_root,
+    () => check_concurrent(first.arguments, second.arguments, reads: whole_state),
+  )
 }
 
 const july_sheet = """
@@ -479,8 +485,6 @@ test "a list can be loaded and surveyed as another campaign" with scenarios {
   })
 }
 
-const roadside = "area,latitude,longitude\nA,9,38\nA,9.02,38.02\nA,9.02,38\n"
-
 test "a campaign from before pages had versions can be reported and listed" with scenarios {
   scenarios.run(main, autostart: false, () => {
     scenarios.write_file("db/pages", unversioned_pages)
@@ -495,10 +499,7 @@ test "a campaign from before pages had versions can be reported and listed" with
 test "a report or a list that meets a damaged page prints nothing" with scenarios {
   set_time_limit(120s)
   command = each("report areas", "list areas", "list areas --area A")
-  scenarios.run(main, autostart: false, () => {
-    scenarios.write_file("road", road_sheet(1, 120))
-    scenarios.write_file("areas", roadside)
-    for step in ["init --capacity 8", "load road"] { _ = output_of(step) }
+  with_road(indexed, () => {
     right = CommandResult { stdout: output_of(command) }
     var pages = scenarios.read_file_bytes("db/pages") else panic("the campaign exists")
     var refusals = 0
@@ -519,13 +520,7 @@ test "a report or a list that meets a damaged page prints nothing" with scenario
 test "a report or a list sees all of a load or none of it" with scenarios {
   set_time_limit(120s)
   command = each("db report areas", "db list areas --area '(elsewhere)'")
-  scenarios.run(main, autostart: false, () => {
-    scenarios.write_file("road", road_sheet(1, 100))
-    scenarios.write_file("more", road_sheet(101, 102))
-    scenarios.write_file("areas", roadside)
-    for step in ["init --capacity 8", "load road"] { _ = output_of(step) }
-    check_concurrent("db load more", command, reads: ["db check"])
-  })
+  with_road(almost_indexed, () => check_concurrent("db load more", command, reads: ["db check"]))
 }
 
 const mistyped_sheet = """
@@ -651,20 +646,11 @@ test "a freed tag can go to any other seedling, however near" with scenarios {
   })
 }
 
-fn with_indexed_road(scene: fn()) {
-  scenarios.run(main, autostart: false, () => {
-    scenarios.write_file("road", road_sheet(1, 120))
-    scenarios.write_file("areas", roadside)
-    for command in ["init --capacity 8", "load road"] { _ = output_of(command) }
-    scene()
-  })
-}
-
 const roadside_tags: List<Text> = ["db list areas --area A", "db check"]
 
 test "whatever fails, a seedling has just its old tag or just its new one" with scenarios {
   set_time_limit(120s)
-  with_indexed_road(() => check_all_or_nothing("db retag 5 500", reads: roadside_tags))
+  with_road(indexed, () => check_all_or_nothing("db retag 5 500", reads: roadside_tags))
 }
 
 test "a retag and another command at once act as if they took turns" with scenarios {
@@ -678,7 +664,7 @@ test "a retag and another command at once act as if they took turns" with scenar
     "db mark 5 died",
     "db list areas --area A",
   )
-  with_indexed_road(() => check_concurrent("db retag 5 500", other, reads: roadside_tags))
+  with_road(indexed, () => check_concurrent("db retag 5 500", other, reads: roadside_tags))
 }
 
 // Seedling 1017 went in as 1071 and died, and another seedling now has that tag.
