@@ -729,16 +729,6 @@ test "only the exact headings guard against an old survey" with scenarios {
 const two_squares =
   "A,1,9,38\nA,1,9,39\nA,1,10,39\nA,1,10,38\n" + "A,2,9,40\nA,2,9,41\nA,2,10,41\nA,2,10,40\n"
 
-test "a column headed Ring is refused, and doesn't join an area's rings" with scenarios {
-  with_reused_tag(() => {
-    scenarios.write_file("capital", "area,Ring,latitude,longitude\n" + two_squares)
-    for command in ["report", "list"] {
-      expect run_command("db {command} capital")
-        == failure(1, "the heading must be ring, with no capitals or spaces")
-    }
-  })
-}
-
 test "a repeated option doesn't drop seedlings from a list" with scenarios {
   with_woredas(() => {
     outcome = run_command("db list areas --status died --status unchecked")
@@ -910,8 +900,9 @@ fn with_seedlings_in_a_row(scene: fn()) {
   })
 }
 
-test "two like headings don't let a column headed Ring pass for spare" with scenarios {
+test "a column headed Ring is refused, even beside two like headings" with scenarios {
   (header, spare_cells) = each(
+    ("area,Ring,latitude,longitude", ""),
     ("area,Ring,latitude,longitude,,", ",,"),
     ("area, ring,latitude,longitude,note,note", ",slope,dry"),
     ("area,Ring,latitude,longitude,Ring", ",7"),
