@@ -1,20 +1,23 @@
 // These tests run the real main on a simulated machine.
 import random
 import server/scenarios { CommandResult, check_all_or_nothing, check_concurrent, run_command }
+import ./commands/road { almost_indexed, full_root, indexed, with_road }
 
 // Runs a command that has to succeed on the campaign in db, and returns what it prints.
-fn output_of(command: Str) -> Text {
+pub fn output_of(command: Str) -> Text {
   outcome = run_command("db {command}")
   expect outcome == CommandResult { stdout: outcome.stdout }
   outcome.stdout
 }
 
-fn failure(exit_code: Int, message: Str) -> CommandResult {
+pub fn failure(exit_code: Int, message: Str) -> CommandResult {
   CommandResult { exit_code, stderr: "seedlings: {message}\n" }
 }
 
-fn with_three_seedlings(scene: fn()) {
-  scenarios.run(main, autostart: false, () => {
+pub fn with_no_campaign(scene: fn()) { scenarios.run(main, autostart: false, scene) }
+
+pub fn with_three_seedlings(scene: fn()) {
+  with_no_campaign(() => {
     for command in [
       "init",
       "plant 1 9.03 38.74 2026-07-17",
@@ -117,130 +120,6 @@ test "a byte that isn't UTF-8 matters only in a column that's used" with scenari
   })
 }
 
-// Seedlings along a road that runs northeast, one for each day. No even cut misses every box.
-fn road_sheet(first: Int, last: Int) -> Text {
-  var sheet = "tag,latitude,longitude,day,status\n"
-  for tag in first..=last {
-    day = time.Date.from_day_number(20_600 + tag)
-    sheet.add("{tag},9.{tag.zero_pad(3)},38.{tag.zero_pad(3)},{day},survived\n")
-  }
-
-  sheet
-}
-
-// An area that holds the road's first 20 seedlings.
-const roadside = "area,latitude,longitude\nA,9,38\nA,9.02,38.02\nA,9.02,38\n"
-
-// Lengths of road that leave the campaign in a state worth testing.
-const full_root = 36        // The next seedling sets off a cascade.
-const almost_indexed = 100  // The next load makes the index.
-const indexed = 120
-
-// Loads this many seedlings from the sheet "road". The sheet "more" has the next two, and "areas"
-// has the roadside.
-fn with_road(length: Int, scene: fn()) {
-  scenarios.run(main, autostart: false, () => {
-    scenarios.write_file("road", road_sheet(1, length))
-    scenarios.write_file("more", road_sheet(length + 1, length + 2))
-    scenarios.write_file("areas", roadside)
-    for command in ["init --capacity 8", "load road"] { _ = output_of(command) }
-    scene()
-  })
-}
-
-test "a cascade is recorded, upward and then downward" with scenarios {
-  with_road(full_root, () => {
-    before = output_of("cascades")
-    _ = output_of("load more")
-
-    // No cut of these nine boxes leaves fewer than seven in a half. The others that leave seven
-    // force three or four splits.
-    expect output_of("cascades").trim_prefix(before).lines() == [
-      "seedling 37: page 14 (level 0) split off page 17 at longitude 38.033,"
-        + " 4 | 5 entries, 3 cuts weighed, 0 forced",
-      "seedling 37: page 4 (level 1) split off page 18 at latitude 9.017,"
-        + " 4 | 7 entries, 8 cuts weighed, 2 forced",
-      "  forced: page 3 (level 0) split off page 19",
-      "  forced: page 7 (level 0) split off page 20",
-    ]
-  })
-}
-
-test "boxes and check describe the tree" with scenarios {
-  with_road(9, () => {
-    _ = output_of("mark 5 died")
-    rest = "-180 to 180, 0000-01-01 to 9999-12-31"
-    expect output_of("boxes").lines() == [
-      "page 4 [-90 to 90, {rest}]: 9 planted, 0 survived, 1 died, 8 unchecked",
-      "  page 1 [-90 to 9.0049999, {rest}]: 4 planted, 0 survived, 0 died, 4 unchecked",
-      "  page 3 [9.005 to 90, {rest}]: 5 planted, 0 survived, 1 died, 4 unchecked",
-    ]
-    expect output_of("check") == "ok: seedlings 9, boxes 3, splits 1 (0 forced)\n"
-  })
-}
-
-const nine_seedlings = """
-  tag,latitude,longitude,day,status
-  1,9.01,38.71,2026-07-01,survived
-  2,9.02,38.72,2026-07-02,died
-  3,9.03,38.73,2026-07-03,survived
-  4,9.04,38.74,2026-07-04,unchecked
-  5,9.05,38.75,2026-07-05,died
-  6,9.06,38.76,2026-07-06,survived
-  7,9.07,38.77,2026-07-07,survived
-  8,9.08,38.78,2026-07-08,unchecked
-  9,9.09,38.79,2026-07-09,died
-
-  """
-
-test "count, show, boxes, cascades and check describe a campaign's first split" with scenarios {
-  scenarios.run(main, autostart: false, () => {
-    scenarios.write_file("sheet", nine_seedlings)
-    expect output_of("init --capacity 8") == ""
-    expect output_of("load sheet") == "9 recorded, 0 already known\n"
-    expect output_of("survey sheet") == "7 recorded, 2 already known\n"
-    expect output_of("count --south 9.02 --east 38.78 --to 2026-07-07")
-      == "6 planted, 3 survived, 2 died, 1 unchecked\n"
-    expect output_of("show 5") == "seedling 5: planted at 9.05 38.75 on 2026-07-05, died\n"
-
-    rest = "-180 to 180, 0000-01-01 to 9999-12-31"
-    expect output_of("boxes") == """
-      page 4 [-90 to 90, {rest}]: 9 planted, 4 survived, 3 died, 2 unchecked
-        page 1 [-90 to 9.0499999, {rest}]: 4 planted, 2 survived, 1 died, 1 unchecked
-        page 3 [9.05 to 90, {rest}]: 5 planted, 2 survived, 2 died, 1 unchecked
-
-      """
-    expect output_of("cascades")
-      == "seedling 9: page 1 (level 0) split off page 3 at latitude 9.05,"
-        + " 4 | 5 entries, 3 cuts weighed, 0 forced\n"
-    expect output_of("check") == "ok: seedlings 9, boxes 3, splits 1 (0 forced)\n"
-  })
-}
-
-// The road's first 36 seedlings, with the fifth dead, as saved before pages had versions.
-const unversioned_pages: [u8] = embed "golden/unversioned.pages"
-
-test "a campaign from before pages had versions can be read and changed" with scenarios {
-  scenarios.run(main, autostart: false, () => {
-    scenarios.write_file("db/pages", unversioned_pages)
-    scenarios.write_file("more", road_sheet(36, 38))
-    expect output_of("count --north 9.02") == "20 planted, 0 survived, 1 died, 19 unchecked\n"
-    expect output_of("load more") == "2 recorded, 1 already known\n"
-    expect output_of("check") == "ok: seedlings 38, boxes 14, splits 11 (2 forced)\n"
-  })
-}
-
-// What init saved before there was an index.
-const empty_pages: [u8] = embed "golden/empty.pages"
-
-test "init can be repeated on an empty campaign from before the index" with scenarios {
-  scenarios.run(main, autostart: false, () => {
-    scenarios.write_file("db/pages", empty_pages)
-    expect output_of("init") == ""
-    expect run_command("db init --capacity 8").exit_code == 3
-  })
-}
-
 // Runs the command, and then puts back one page from before it.
 fn lose_write(command: Str, page: Int) {
   earlier = scenarios.read_file_bytes("db/pages") else panic("the campaign exists")
@@ -283,7 +162,7 @@ test "whatever fails, the index stays in step with the register" with scenarios 
 }
 
 test "whatever fails, a new campaign is whole or absent" with scenarios {
-  scenarios.run(main, autostart: false, () => check_all_or_nothing("db init", reads: ["db check"]))
+  with_no_campaign(() => check_all_or_nothing("db init", reads: ["db check"]))
 }
 
 table Concurrent | arguments: Str {
@@ -356,7 +235,7 @@ const hourglass_and_globe = """
   """
 
 fn with_woredas(scene: fn()) {
-  scenarios.run(main, autostart: false, () => {
+  with_no_campaign(() => {
     var sheet: Text = july_sheet
     for tag in 10..=23 { sheet.add("{tag},9.2,38.7,2026-08-01,died\n") }
     scenarios.write_file("sheet", sheet)
@@ -485,17 +364,6 @@ test "a list can be loaded and surveyed as another campaign" with scenarios {
   })
 }
 
-test "a campaign from before pages had versions can be reported and listed" with scenarios {
-  scenarios.run(main, autostart: false, () => {
-    scenarios.write_file("db/pages", unversioned_pages)
-    scenarios.write_file("areas", roadside)
-    expect output_of("report areas").lines()[1] == "A,20,0,1,19,0.0"
-    expect output_of("list areas --area A --status died").lines()[1..]
-      == ["5,9.005,38.005,2026-06-01,died,A"]
-    expect scenarios.read_file_bytes("db/pages") == unversioned_pages
-  })
-}
-
 test "a report or a list that meets a damaged page prints nothing" with scenarios {
   set_time_limit(120s)
   command = each("report areas", "list areas", "list areas --area A")
@@ -536,7 +404,7 @@ const entoto = "area,latitude,longitude\nEntoto,9,38.7\nEntoto,9.2,38.75\nEntoto
 
 // Seedling 1017 went in as 1071, and has been put right.
 fn with_corrected_tag(scene: fn()) {
-  scenarios.run(main, autostart: false, () => {
+  with_no_campaign(() => {
     scenarios.write_file("sheet", mistyped_sheet)
     scenarios.write_file("areas", entoto)
     expect output_of("init --capacity 8") == ""
@@ -593,20 +461,6 @@ test "a retag that's refused, or that keeps the tag, leaves the file as it was" 
     }
 
     expect scenarios.read_file_bytes("db/pages") == before
-  })
-}
-
-test "an old campaign can be retagged, and keeps its figures and its history" with scenarios {
-  scenarios.run(main, autostart: false, () => {
-    scenarios.write_file("db/pages", unversioned_pages)
-    scenarios.write_file("areas", roadside)
-    reads = ["count", "report areas", "boxes", "cascades", "check"]
-    before = reads.map(command => output_of(command))
-    for tag in 1..=36 {
-      expect output_of("retag {tag} {Int.max_value() - tag + 1}") == ""
-    }
-
-    expect reads.map(command => output_of(command)) == before
   })
 }
 
@@ -669,7 +523,7 @@ test "a retag and another command at once act as if they took turns" with scenar
 
 // Seedling 1017 went in as 1071 and died, and another seedling now has that tag.
 fn with_reused_tag(scene: fn()) {
-  scenarios.run(main, autostart: false, () => {
+  with_no_campaign(() => {
     for command in [
       "init",
       "plant 1071 9.2 38.7 2026-08-01",
@@ -882,7 +736,7 @@ test "a sheet with repeated spare headings is refused at its first bad line" wit
 
 // One that died stands between the two squares, and one that survived in each.
 fn with_seedlings_in_a_row(scene: fn()) {
-  scenarios.run(main, autostart: false, () => {
+  with_no_campaign(() => {
     scenarios.write_file(
       "planted",
       "tag,latitude,longitude,day,,\n"
