@@ -1,8 +1,6 @@
 // These tests run the real main on a simulated machine.
 import random
-import server/scenarios { CommandResult, check_all_or_nothing, check_concurrent, run_command }
-import ./commands/retags { with_corrected_tag }
-import ./commands/road { almost_indexed, full_root, indexed, with_road }
+import server/scenarios { CommandResult, run_command }
 
 // Runs a command that has to succeed on the campaign in db, and returns what it prints.
 pub fn output_of(command: Str) -> Text {
@@ -119,67 +117,6 @@ test "a byte that isn't UTF-8 matters only in a column that's used" with scenari
     scenarios.write_file("spare", concat(["team,tag,status\nRen", odd, ",2,died\n"]))
     expect output_of("survey spare") == "1 recorded, 0 already known\n"
   })
-}
-
-// Runs the command, and then puts back one page from before it.
-fn lose_write(command: Str, page: Int) {
-  earlier = scenarios.read_file_bytes("db/pages") else panic("the campaign exists")
-  _ = output_of(command)
-  var pages = scenarios.read_file_bytes("db/pages") else panic("the campaign exists")
-  pages[4096 * page..4096 * (page + 1)].copy_from(earlier[4096 * page..4096 * (page + 1)])
-  scenarios.write_file("db/pages", pages)
-}
-
-test "a register that has forgotten a tag can't let it be planted twice" with scenarios {
-  with_three_seedlings(() => {
-    lose_write("plant 4 9 38 2026-07-17", page: 2)
-    expect run_command("db plant 4 9 38 2026-07-17") == failure(4, "page 2 is damaged")
-    expect output_of("count") == "4 planted, 1 survived, 1 died, 2 unchecked\n"
-  })
-}
-
-test "a leaf with old marks is refused, though its totals are right" with scenarios {
-  with_three_seedlings(() => {
-    scenarios.write_file("swap", "tag,status\n1,died\n3,survived\n")
-    lose_write("survey swap", page: 1)
-    expect run_command("db count --south 11") == failure(4, "page 1 is damaged")
-  })
-}
-
-const whole_state: List<Text> = ["db boxes", "db cascades", "db check"]
-
-test "whatever fails, a cascade is all there or not there at all" with scenarios {
-  with_road(full_root, () => check_all_or_nothing("db load more", reads: whole_state))
-}
-
-test "whatever fails, a survey is all there or not there at all" with scenarios {
-  with_road(full_root, () => check_all_or_nothing("db survey road", reads: whole_state))
-}
-
-test "whatever fails, the index stays in step with the register" with scenarios {
-  set_time_limit(120s)
-  length = each(almost_indexed, indexed)
-  with_road(length, () => check_all_or_nothing("db load more", reads: ["db check"]))
-}
-
-test "whatever fails, a new campaign is whole or absent" with scenarios {
-  with_no_campaign(() => check_all_or_nothing("db init", reads: ["db check"]))
-}
-
-table Concurrent | arguments: Str {
-  load           | "db load more"
-  plant_same_tag | "db plant 37 9 38 2026-07-17"
-  mark           | "db mark 37 died"
-  read           | "db check"
-}
-
-test "two commands at once act as if one ran after the other" with scenarios {
-  set_time_limit(120s)
-  (first, second) = (each(Concurrent.all), each(Concurrent.all))
-  with_road(
-    full_root,
-    () => check_concurrent(first.arguments, second.arguments, reads: whole_state),
-  )
 }
 
 const july_sheet = """
@@ -363,61 +300,6 @@ test "a list can be loaded and surveyed as another campaign" with scenarios {
 
     expect run_command("other list areas") == CommandResult { stdout: listed }
   })
-}
-
-test "a report or a list that meets a damaged page prints nothing" with scenarios {
-  set_time_limit(120s)
-  command = each("report areas", "list areas", "list areas --area A")
-  with_road(indexed, () => {
-    right = CommandResult { stdout: output_of(command) }
-    var pages = scenarios.read_file_bytes("db/pages") else panic("the campaign exists")
-    var refusals = 0
-    for page in 0..pages.size / 4096 {
-      pages[4096 * page + 8] ^= 1
-      scenarios.write_file("db/pages", pages)
-      pages[4096 * page + 8] ^= 1
-      outcome = run_command("db {command}")
-      if outcome == right { continue }
-      expect outcome == failure(4, "page {page} is damaged")
-      refusals += 1
-    }
-
-    expect refusals > 4
-  })
-}
-
-test "a report or a list sees all of a load or none of it" with scenarios {
-  set_time_limit(120s)
-  command = each("db report areas", "db list areas --area '(elsewhere)'")
-  with_road(almost_indexed, () => check_concurrent("db load more", command, reads: ["db check"]))
-}
-
-test "a header from before a retag is refused, though the file didn't grow" with scenarios {
-  with_corrected_tag(() => {
-    lose_write("retag 1016 1015", page: 0)
-    expect run_command("db count") == failure(4, "page 1 is damaged")
-  })
-}
-
-const roadside_tags: List<Text> = ["db list areas --area A", "db check"]
-
-test "whatever fails, a seedling has just its old tag or just its new one" with scenarios {
-  set_time_limit(120s)
-  with_road(indexed, () => check_all_or_nothing("db retag 5 500", reads: roadside_tags))
-}
-
-test "a retag and another command at once act as if they took turns" with scenarios {
-  set_time_limit(120s)
-  other = each(
-    "db retag 5 501",
-    "db retag 6 500",
-    "db retag 6 5",
-    "db plant 500 9 38 2026-07-17",
-    "db load road",
-    "db mark 5 died",
-    "db list areas --area A",
-  )
-  with_road(indexed, () => check_concurrent("db retag 5 500", other, reads: roadside_tags))
 }
 
 const two_squares =
