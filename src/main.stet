@@ -8,6 +8,7 @@ import ./area_sheet
 import ./atlas
 import ./audit
 import ./campaign { Refusal, Snapshot }
+import ./field_sheet
 import ./listing { Filter }
 import ./notation { Latitude, Longitude }
 import ./page_file { Capacity, Damaged }
@@ -138,11 +139,11 @@ fn whole_globe(from: time.Date?, to: time.Date?) -> Bounds {
   Query { south: none, north: none, west: none, east: none, from, to }.area()
 }
 
-fn record_sheet(folder: Path, kind: sheets.Kind, file: Path) {
+fn record_sheet(folder: Path, kind: field_sheet.Kind, file: Path) {
   // The columns that are used are ASCII, so the others' encoding doesn't matter.
   sheet = io.read(file).utf8_lossy()
-  var summary = sheets.Summary {}
-  campaign.change(folder, (edit draft) => summary = sheets.record(edit draft, kind, sheet))
+  var summary = field_sheet.Summary {}
+  campaign.change(folder, (edit draft) => summary = field_sheet.record(edit draft, kind, sheet))
   Console.print("{summary.recorded} recorded, {summary.repeated} already known")
 }
 
@@ -253,7 +254,8 @@ fn main() -> u8 {
   run(options.folder.path(), options.command) catch failure {
     return match failure {
       Refusal(refusal) => report(:refused, refusal_text(refusal))
-      sheets.RefusedRow(row) => report(:refused, "line {row.line}: {refusal_text(row.refusal)}")
+      field_sheet.RefusedRow(row) =>
+        report(:refused, "line {row.line}: {refusal_text(row.refusal)}")
       sheets.MissingColumn(column) =>
         report(:refused, "the sheet has no column named {column.name}")
       area_sheet.BadOutline(bad) => report(:refused, "line {bad.line}: {bad.flaw.message}")
