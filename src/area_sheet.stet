@@ -5,7 +5,7 @@ import ./atlas { Area }
 import ./edge { Corner }
 import ./notation { Latitude, Longitude }
 import ./outline { Ring }
-import ./sheets
+import ./sheets { Columns, Sheet, original_text }
 
 data Position is csv.Csv { latitude: Latitude, longitude: Longitude }
 
@@ -22,11 +22,12 @@ pub data MisspelledRing {}
 data Draft { area: Text, first_line: Size, corners: Ring = [] }
 
 // The areas are in the order of their first rows.
-pub fn read(sheet: [u8]) -> List<Area> {
-  text = char_per_byte(sheet.strip_prefix("\u{feff}") else sheet)
-  columns = sheets.Columns { needed: ["area", "latitude", "longitude"], optional: ["ring"] }
+pub fn read(bytes: [u8]) -> List<Area> {
+  // A lossy sheet would hide a garbled name, and could give two rings one label.
+  sheet = Sheet.char_per_byte(bytes)
+  columns = Columns { needed: ["area", "latitude", "longitude"], optional: ["ring"] }
   var areas = List<Area>()
-  sheets.with_rows(text, columns, (edit rows) => areas = read_rows(edit rows))
+  sheet.with_rows(columns, (edit rows) => areas = read_rows(edit rows))
   areas
 }
 
@@ -48,21 +49,6 @@ fn read_rows(edit rows: csv.Reader) -> List<Area> {
   }
 
   gather(drafts.values())
-}
-
-// The CSV reader takes only text. Replacing the bytes that aren't UTF-8 would hide a garbled name,
-// and could give two rings one label, so each byte goes through it as a character of its own.
-fn char_per_byte(bytes: [u8]) -> Text {
-  var text = ""
-  for byte in bytes { text.push_char(Char(byte)) }
-  text
-}
-
-// Undoes `char_per_byte`, unless the bytes aren't UTF-8.
-fn original_text(cell: Str) -> Text? {
-  var bytes = List<u8>()
-  for char in cell.chars { bytes.push(u8(Int(char))) }
-  bytes.into_text()
 }
 
 // Taking a column such as Ring for a spare one would join each area's rings into one.

@@ -1,5 +1,6 @@
 import random
 import ./samples { ring }
+import ./sheets
 
 const degree = 10_000_000
 
@@ -28,7 +29,8 @@ test "a name is kept exactly, whether or not the sheet has a byte-order mark" {
 }
 
 test "any UTF-8 passes through the reader unchanged" (name: Text) {
-  expect read_name(char_per_byte("a{name}")) == "a{name}"
+  quoted = name.replace("\"", "\"\"")
+  expect read(triangle_named("\"a{quoted}\"")).map(area => area.name) == ["a{name}"]
 }
 
 test "a bad name is refused with its line" {

@@ -4,7 +4,7 @@ import time
 import ./campaign { Change, Refusal }
 import ./notation { Latitude, Longitude }
 import ./register { Tag }
-import ./sheets { Columns }
+import ./sheets { Columns, Sheet }
 import ./space { Point }
 import ./totals { Status }
 
@@ -20,9 +20,18 @@ pub data Summary { recorded: Size = 0, repeated: Size = 0 }
 
 pub data RefusedRow { line: Size, refusal: Refusal }
 
-pub fn record(edit draft: Change, kind: Kind, sheet: Str) -> Summary {
+// Saves all of the sheet's rows in the campaign, or none.
+pub fn record(folder: Path, kind: Kind, take bytes: List<u8>) -> Summary {
+  // The columns that are read are ASCII, so the others' encoding doesn't matter.
+  sheet = Sheet.lossy(bytes)
   var summary = Summary {}
-  sheets.with_rows(sheet, kind.columns(), (edit rows) => {
+  campaign.change(folder, (edit draft) => summary = record_rows(edit draft, kind, sheet))
+  summary
+}
+
+fn record_rows(edit draft: Change, kind: Kind, sheet: Sheet) -> Summary {
+  var summary = Summary {}
+  sheet.with_rows(kind.columns(), (edit rows) => {
     while rows.next() {
       is_new = record_row(edit draft, kind, rows) catch Refusal(refusal) {
         fail RefusedRow { line: rows.line, refusal }

@@ -4,9 +4,7 @@ import ./campaign { Snapshot }
 
 with Fs, Disk, FileInfo, FileControl = FakeDisk.new()
 
-fn submit(kind: Kind, sheet: Str) {
-  campaign.change("db", (edit draft) => _ = record(edit draft, kind, sheet))
-}
+fn submit(kind: Kind, sheet: Str) { _ = record("db", kind, sheet.bytes) }
 
 // Each differs from the first in just one cell, and is written in two ways that a load accepts.
 const places: List<List<Text>> = [

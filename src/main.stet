@@ -140,10 +140,7 @@ fn whole_globe(from: time.Date?, to: time.Date?) -> Bounds {
 }
 
 fn record_sheet(folder: Path, kind: field_sheet.Kind, file: Path) {
-  // The columns that are used are ASCII, so the others' encoding doesn't matter.
-  sheet = io.read(file).utf8_lossy()
-  var summary = field_sheet.Summary {}
-  campaign.change(folder, (edit draft) => summary = field_sheet.record(edit draft, kind, sheet))
+  summary = field_sheet.record(folder, kind, io.read(file))
   Console.print("{summary.recorded} recorded, {summary.repeated} already known")
 }
 
