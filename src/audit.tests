@@ -1,5 +1,6 @@
 import system { FakeDisk }
 import ./campaign
+import ./header { Header }
 import ./page_file { Damaged, PageFile }
 import ./register { Register, Seedling }
 import ./samples { point }
@@ -46,7 +47,7 @@ test "a seedling that only the register knows of, or has a mark for, is found" {
   var pages = PageFile.open_to_write("db"), tags = Register(header.register(), none)
   tags.put(edit pages, seedling)
   root = tags.finish(edit pages)
-  pages.write(0, campaign.Header { ..header, register_version: root.version })
+  pages.write(0, Header { ..header, register_version: root.version })
   pages.commit()
   _ = take pages
   expect check_saved() fails Miscount(found) and found.point == seedling.point
@@ -65,7 +66,7 @@ test "an index that lacks, misplaces or invents a seedling is found" {
   header = copy Snapshot.open("db").header
   var pages = PageFile.open_to_write("db")
   index = place_index.add(edit pages, none, entries, 8)
-  pages.write(0, campaign.Header { ..header, index, page_count: pages.page_count() })
+  pages.write(0, Header { ..header, index, page_count: pages.page_count() })
   pages.commit()
   _ = take pages
   expect check_saved() fails Misindexed(found) and found.tag == wrong

@@ -1,10 +1,11 @@
 // The storage engine: one campaign's tree, register, index and history, kept in step in one file.
-import bytes { Bytes }
+import bytes
 import ./atlas { Area, Atlas }
 import ./breakdown { Breakdown }
+import ./header { FirstHeader, Header, header_page, read_header }
 import ./history
 import ./listing { Filter, Listed }
-import ./page_file { Address, Capacity, Damaged, PageFile, Version }
+import ./page_file { Address, Capacity, Damaged, PageFile }
 import ./place_index
 import ./register { Register, Retag, Seedling, Tag }
 import ./reshaping { Event }
@@ -15,48 +16,10 @@ import ./totals { Status, Totals, Update }
 import ./tree { Tree }
 import ./tree_editor { TreeEditor }
 
-const header_page = 0
-
 // A smaller campaign has no index, since its whole register is about as quick to read.
 const min_indexed_pages = 64
 
-pub data Header {
-  capacity: Capacity?,
-  page_count: Size,
-  tree: Tree,
-  register_root: Size,
-  register_version: Version = 0,
-  history_end: Size? = none,
-  history_version: Version = 0,
-  index: Address? = none,
-  retags: Address? = none,
-}
-
-Header is Bytes { is_saved = true }
-
-pub fn Header.register(self) -> Address {
-  Address { page: @register_root, version: @register_version }
-}
-
-fn Header.history(self) -> Address? {
-  @history_end.map(page => Address { page, version: @history_version })
-}
-
 pub type Refusal = unknown_tag(Tag) | tag_taken(Seedling) | retagged(Retag) | tag_reused(Retag)
-
-// `create` can be repeated only because it writes the same bytes each time, so this never gains a
-// field. It's read as a Header.
-data FirstHeader {
-  capacity: Capacity?,
-  page_count: Size,
-  tree: Tree,
-  register_root: Size,
-  register_version: Version = 0,
-  history_end: Size? = none,
-  history_version: Version = 0,
-}
-
-FirstHeader is Bytes
 
 // With no capacity, each page holds as much as fits.
 pub fn create(folder: Path, capacity: Capacity?) {
@@ -67,15 +30,6 @@ pub fn create(folder: Path, capacity: Capacity?) {
     bytes.encode(root),
     bytes.encode(register.Node.seedlings([])),
   ])
-}
-
-fn read_header(pages: PageFile) -> Header {
-  header = pages.read<Header>(pages.first)
-  if header.page_count != pages.page_count() { fail Damaged.length }
-
-  // Nothing names the header's version, so this is how one that has gone back is noticed.
-  header.tree.check_root(pages)
-  header
 }
 
 // The campaign as it was last committed. No change can begin until this is dropped.
@@ -188,23 +142,13 @@ pub fn change<E>(folder: Path, work: fn(edit Change) fails E) {
 
   work(edit draft)
 
-  var pages = take draft.pages
-  index = update_index(edit pages, before, take draft.planted, draft.retags.added)
-  grown = (take draft.tree).finish(edit pages)
-  tags = (take draft.register).finish(edit pages)
-  splits = history.append(edit pages, before.history(), draft.splits)
-  retags_end = (take draft.retags).finish(edit pages)
-  after = Header {
-    capacity: before.capacity,
-    page_count: pages.page_count(),
-    tree: grown,
-    register_root: tags.page,
-    register_version: tags.version,
-    history_end: splits?.page,
-    history_version: splits?.version else 0,
-    index,
-    retags: retags_end,
-  }
+  var pages = take draft.pages, after = copy before
+  after.index = update_index(edit pages, before, take draft.planted, draft.retags.added)
+  after.tree = (take draft.tree).finish(edit pages)
+  after.set_register((take draft.register).finish(edit pages))
+  after.set_history(history.append(edit pages, before.history(), draft.splits))
+  after.retags = (take draft.retags).finish(edit pages)
+  after.page_count = pages.page_count()
 
   if after != before { pages.write(header_page, after) }
   pages.commit()
