@@ -1,10 +1,10 @@
 // Checks a whole campaign. Reading a page of the tree checks its boxes and totals against its
 // parent's, so what's left is to read them all, and compare the leaves and the index with the
 // register.
-import ./campaign { Snapshot }
 import ./place_index { Entry, Misindexed }
 import ./register
 import ./retags
+import ./snapshot { Snapshot }
 import ./space { Point }
 import ./totals { Totals, Update }
 import ./tree

@@ -1,8 +1,8 @@
 import random
 import system { FakeDisk }
-import ./campaign { Snapshot }
 import ./plain_areas { plant_at_random, random_areas }
 import ./samples { days, square }
+import ./snapshot { Snapshot }
 import ./space { everywhere }
 import ./totals { Update }
 

@@ -1,25 +1,23 @@
-// The storage engine: one campaign's tree, register, index and history, kept in step in one file.
+// Starts and changes a campaign, whose tree, register, index and histories are kept in step in one
+// file. To read one, see snapshot.stet.
 import bytes
-import ./atlas { Area, Atlas }
-import ./breakdown { Breakdown }
 import ./header { FirstHeader, Header, header_page, read_header }
 import ./history
-import ./listing { Filter, Listed }
 import ./page_file { Address, Capacity, Damaged, PageFile }
 import ./place_index
+import ./refusal { Refusal }
 import ./register { Register, Retag, Seedling, Tag }
 import ./reshaping { Event }
 import ./retags { Retags }
+import ./snapshot { Snapshot }
 import ./soundness { Nodes }
-import ./space { Bounds, Point }
-import ./totals { Status, Totals, Update }
+import ./space { Point }
+import ./totals { Status, Update }
 import ./tree { Tree }
 import ./tree_editor { TreeEditor }
 
 // A smaller campaign has no index, since its whole register is about as quick to read.
 const min_indexed_pages = 64
-
-pub type Refusal = unknown_tag(Tag) | tag_taken(Seedling) | retagged(Retag) | tag_reused(Retag)
 
 // With no capacity, each page holds as much as fits.
 pub fn create(folder: Path, capacity: Capacity?) {
@@ -31,43 +29,6 @@ pub fn create(folder: Path, capacity: Capacity?) {
     bytes.encode(register.Node.seedlings([])),
   ])
 }
-
-// The campaign as it was last committed. No change can begin until this is dropped.
-pub type Snapshot { pub readonly pages: PageFile, pub readonly header: Header }
-
-pub fn Snapshot.open(folder: Path) -> Snapshot {
-  pages = PageFile.open_to_read(folder)
-  Snapshot { header: read_header(pages), pages }
-}
-
-pub fn Snapshot.count(self, area: Bounds) -> Totals { @header.tree.count(@pages, area) }
-
-pub fn Snapshot.count_by_area(self, areas: [Area], period: Bounds) -> Breakdown {
-  breakdown.count(@header.tree, @pages, areas, period)
-}
-
-pub fn Snapshot.list(self, areas: [Area], filter: Filter) -> List<Listed> {
-  map = Atlas(areas)
-  var seedlings = List<Seedling>()
-  if filter.row is some(row) and @header.index is some(index) {
-    points = breakdown.points_of(@header.tree, @pages, map, filter.period, row)
-    var tags = Register(@header.register(), @header.capacity)
-    for tag in place_index.tags_at(@pages, index, points).sorted() {
-      seedlings.push(tags.find(@pages, tag) else fail place_index.Misindexed { tag })
-    }
-  } else {
-    register.for_each(@pages, @header.register(), seedling => seedlings.push(seedling))
-  }
-
-  listing.select(seedlings, map, filter)
-}
-
-pub fn Snapshot.find(self, tag: Tag) -> Seedling {
-  var tags = Register(@header.register(), @header.capacity)
-  tags.find(@pages, tag) else fail Refusal.unknown_tag(tag)
-}
-
-pub fn Snapshot.splits(self) -> List<history.Entry> { history.read_all(@pages, @header.history()) }
 
 // A change that's being put together in memory.
 pub type Change {
@@ -227,7 +188,10 @@ pub fn Change.plant(edit self, tag: Tag, point: Point) -> Bool {
     return false
   }
 
-  if @retags.find(@pages, tag, point) is some(earlier) { fail Refusal.retagged(earlier) }
+  if @retags.find(@pages, tag, point) is some(earlier) {
+    fail Refusal.planting_under_former_tag(earlier)
+  }
+
   @record(Seedling { tag, point, status: :unchecked }, before: none)
   @planted.push(place_index.Entry(point, tag))
   true
@@ -269,7 +233,9 @@ pub fn Change.mark(edit self, tag: Tag, status: Status, noted: Point? = none) ->
 
   known = @register.find(@pages, tag) else fail Refusal.unknown_tag(tag)
   if noted is some(point) and point != known.point {
-    if @retags.find(@pages, tag, point) is some(earlier) { fail Refusal.tag_reused(earlier) }
+    if @retags.find(@pages, tag, point) is some(earlier) {
+      fail Refusal.survey_under_former_tag(earlier)
+    }
   }
 
   if known.status == status { return false }

@@ -1,10 +1,13 @@
 import io
 import random
 import system { FakeDisk }
+import ./atlas { Area }
 import ./audit
+import ./listing { Filter }
 import ./plain_areas { plant_at_random, random_areas }
 import ./samples { cube, point, square }
-import ./space { everywhere }
+import ./space { Bounds, everywhere }
+import ./totals { Totals }
 
 with Fs, Disk, FileInfo, FileControl = FakeDisk.new()
 
@@ -31,7 +34,7 @@ test "the campaign agrees with a plain list" (steps: List<Step>, low: Near, widt
         place = point(latitude, longitude, day)
         if not model.has(tag) {
           if given_up.has((tag, place)) {
-            expect take_step(step) fails Refusal.retagged(_)
+            expect take_step(step) fails Refusal.planting_under_former_tag(_)
             continue
           }
 

@@ -1,8 +1,9 @@
 // Records a sheet from the field: the plantings that `load` reads, or the marks that `survey` does.
 import csv
 import time
-import ./campaign { Change, Refusal }
+import ./campaign { Change }
 import ./notation { Latitude, Longitude }
+import ./refusal { Refusal }
 import ./register { Tag }
 import ./sheets { Columns, Sheet }
 import ./space { Point }

@@ -1,6 +1,6 @@
 import random
 import system { FakeDisk }
-import ./campaign { Snapshot }
+import ./snapshot { Snapshot }
 
 with Fs, Disk, FileInfo, FileControl = FakeDisk.new()
 

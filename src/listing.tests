@@ -1,9 +1,9 @@
 import random
 import system { FakeDisk }
 import ./atlas { Area }
-import ./campaign { Snapshot }
 import ./plain_areas { plant_at_random, random_areas }
 import ./samples { days, point, square }
+import ./snapshot { Snapshot }
 import ./space { everywhere }
 
 with Fs, Disk, FileInfo, FileControl = FakeDisk.new()

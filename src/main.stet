@@ -7,15 +7,17 @@ import time
 import ./area_sheet
 import ./atlas
 import ./audit
-import ./campaign { Refusal, Snapshot }
+import ./campaign
 import ./field_sheet
 import ./listing { Filter }
 import ./notation { Latitude, Longitude }
 import ./page_file { Capacity, Damaged }
 import ./place_index { Misindexed }
 import ./printout
+import ./refusal { Refusal }
 import ./register { Tag }
 import ./sheets
+import ./snapshot { Snapshot }
 import ./space { Bounds, Point, everywhere }
 import ./totals { Status }
 import ./tree_editor
@@ -231,9 +233,9 @@ fn refusal_text(refusal: Refusal) -> Text {
     :unknown_tag(tag) => "no seedling has the tag {tag}"
     :tag_taken(known) =>
       "tag {known.tag} is taken by the seedling at {notation.point_text(known.point)}"
-    :retagged(its) => "seedling {its.old_tag} at {notation.point_text(its.point)}"
+    :planting_under_former_tag(its) => "seedling {its.old_tag} at {notation.point_text(its.point)}"
       + " is already recorded, and was retagged as {its.new_tag}"
-    :tag_reused(its) => "seedling {its.old_tag} at {notation.point_text(its.point)}"
+    :survey_under_former_tag(its) => "seedling {its.old_tag} at {notation.point_text(its.point)}"
       + " was retagged as {its.new_tag}, and another has its old tag"
   }
 }
