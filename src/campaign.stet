@@ -3,7 +3,8 @@
 import bytes
 import ./header { FirstHeader, Header, header_page, read_header }
 import ./history
-import ./page_file { Address, Capacity, Damaged, PageFile }
+import ./indexing
+import ./page_file { Capacity, PageFile }
 import ./place_index
 import ./refusal { Refusal }
 import ./register { Register, Retag, Seedling, Tag }
@@ -15,9 +16,6 @@ import ./space { Point }
 import ./totals { Status, Update }
 import ./tree { Tree }
 import ./tree_editor { TreeEditor }
-
-// A smaller campaign has no index, since its whole register is about as quick to read.
-const min_indexed_pages = 64
 
 // With no capacity, each page holds as much as fits.
 pub fn create(folder: Path, capacity: Capacity?) {
@@ -74,7 +72,7 @@ pub fn change<E>(folder: Path, work: fn(edit Change) fails E) {
 
   // And it names the new index.
   claim if succeeds {
-    any update_index(_, _, _, _) returned root {
+    any indexing.catch_up(_, _, _, _) returned root {
       (any read_header(_) returned found { found.index == root })
         or any PageFile.write<Header>(_, page, header) returned _ {
           page == 0 and header.index == root
@@ -104,7 +102,7 @@ pub fn change<E>(folder: Path, work: fn(edit Change) fails E) {
   work(edit draft)
 
   var pages = take draft.pages, after = copy before
-  after.index = update_index(edit pages, before, take draft.planted, draft.retags.added)
+  after.index = indexing.catch_up(edit pages, before, take draft.planted, draft.retags.added)
   after.tree = (take draft.tree).finish(edit pages)
   after.set_register((take draft.register).finish(edit pages))
   after.set_history(history.append(edit pages, before.history(), draft.splits))
@@ -113,35 +111,6 @@ pub fn change<E>(folder: Path, work: fn(edit Change) fails E) {
 
   if after != before { pages.write(header_page, after) }
   pages.commit()
-}
-
-// Returns the index's new root. This may read the old register, so that mustn't be written yet.
-fn update_index(
-  edit pages: PageFile,
-  before: Header,
-  take added: List<place_index.Entry>,
-  retagged: [Retag],
-) -> Address? {
-  if before.index is none {
-    if pages.page_count() < min_indexed_pages { return none }
-    register.for_each(pages, before.register(), seedling => {
-      added.push(place_index.Entry(seedling.point, seedling.tag))
-    }) catch Damaged(_) {
-      // Nothing can mend that page, so failing would stop all work, even what doesn't need it.
-      Log.line("seedlings: the register is damaged, so it wasn't indexed. Run check.")
-      return none
-    }
-  }
-
-  // An index that's made just now starts with the old tags too.
-  var root = try place_index.add(edit pages, before.index, added, before.capacity)
-  for its in retagged {
-    entry = place_index.Entry(its.point, its.old_tag)
-    root = place_index.retag(edit pages, root, entry, its.new_tag)
-      else fail place_index.Misindexed { tag: its.old_tag }
-  }
-
-  root
 }
 
 // If the tree was sound, it still is, and its seedlings differ by just this update.

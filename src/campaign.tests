@@ -4,6 +4,7 @@ import system { FakeDisk }
 import ./atlas { Area }
 import ./audit
 import ./listing { Filter }
+import ./page_file { Damaged }
 import ./plain_areas { plant_at_random, random_areas }
 import ./samples { cube, point, square }
 import ./space { Bounds, everywhere }
