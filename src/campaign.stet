@@ -48,46 +48,12 @@ pub fn change<E>(folder: Path, work: fn(edit Change) fails E) {
     after PageFile.write(_, _, _) returned _ { PageFile.commit returned _ }
   }
 
-  // The header that's left behind names the tree that the work made.
+  // The header that's left behind, whether it's kept or written, names all that the work made.
   claim if succeeds {
-    any TreeEditor.finish(_, _) returned made {
-      (any read_header(_) returned found { found.tree == made })
-        or any PageFile.write<Header>(_, page, header) returned _ {
-          page == 0 and header.tree == made
-        }
-    }
-  }
-
-  // It names the new register and the history's new end too.
-  claim if succeeds {
-    any Register.finish(_, _) returned root {
-      any history.append(_, _, _) returned end {
-        (any read_header(_) returned found { found.register() == root and found.history() == end })
-          or any PageFile.write<Header>(_, page, header) returned _ {
-            page == 0 and header.register() == root and header.history() == end
-          }
+    (any read_header(_) returned kept { names_finished_parts(kept) })
+      or any PageFile.write<Header>(_, page, written) returned _ {
+        page == 0 and names_finished_parts(written)
       }
-    }
-  }
-
-  // And it names the new index.
-  claim if succeeds {
-    any indexing.catch_up(_, _, _, _) returned root {
-      (any read_header(_) returned found { found.index == root })
-        or any PageFile.write<Header>(_, page, header) returned _ {
-          page == 0 and header.index == root
-        }
-    }
-  }
-
-  // The same goes for the record of retags.
-  claim if succeeds {
-    any Retags.finish(_, _) returned end {
-      (any read_header(_) returned found { found.retags == end })
-        or any PageFile.write<Header>(_, page, header) returned _ {
-          page == 0 and header.retags == end
-        }
-    }
   }
 
   opened = PageFile.open_to_write(folder)
@@ -111,6 +77,15 @@ pub fn change<E>(folder: Path, work: fn(edit Change) fails E) {
 
   if after != before { pages.write(header_page, after) }
   pages.commit()
+}
+
+// The header has the address that each part of the campaign returned as it was finished.
+spec fn names_finished_parts(header: Header) -> Bool {
+  (any TreeEditor.finish(_, _) returned root { header.tree == root })
+    and (any Register.finish(_, _) returned root { header.register() == root })
+    and (any indexing.catch_up(_, _, _, _) returned root { header.index == root })
+    and (any history.append(_, _, _) returned end { header.history() == end })
+    and (any Retags.finish(_, _) returned end { header.retags == end })
 }
 
 // If the tree was sound, it still is, and its seedlings differ by just this update.
