@@ -38,7 +38,7 @@ pub fn check(saved: Snapshot) -> Report {
 
   if unseen.keys().first() is some(point) { fail Miscount { point } }
   if (misindexed else indexed?.get(report.seedlings)?.tag) is some(tag) { fail Misindexed { tag } }
-  if saved.header.retags is some(end) { _ = retags.read_all(saved.pages, end) }
+  if saved.header.retags is some(end) { _ = retags.read_new_tags(saved.pages, end) }
   splits = saved.splits()
   Report {
     ..report,

@@ -7,9 +7,9 @@ import ./indexing
 import ./page_file { Capacity, PageFile }
 import ./place_index
 import ./refusal { Refusal }
-import ./register { Register, Retag, Seedling, Tag }
+import ./register { Register, Seedling, Tag }
 import ./reshaping { Event }
-import ./retags { Retags }
+import ./retags { Retag, Retags }
 import ./snapshot { Snapshot }
 import ./soundness { Nodes }
 import ./space { Point }

@@ -1,5 +1,12 @@
-// The lasting record of every split, in a chain of pages. It's saved in the same commit as the
-// splits themselves.
+// The history of splits, in a chain of pages. It's saved in the same commit as the splits
+// themselves.
+//
+// retags.stet keeps a chain too. The two have separate code, because they differ in every job:
+// - Linking. This chain is older than pages' versions, so its link is saved as two fields, which
+//   older campaigns still need. That one's is an Address.
+// - Adding. A load may add thousands of splits, so each page is filled before it's written. A
+//   command adds at most one retag.
+// - Reading. Splits are listed in order. Retags are looked up, and only the latest match counts.
 import bytes { Bytes }
 import ./page_file { Address, PageFile, Version }
 import ./register { Tag }
@@ -22,13 +29,13 @@ data HistoryPage { earlier: Size?, earlier_version: Version = 0, entries: List<E
 
 HistoryPage is Bytes { is_saved = true }
 
-// Adds to the chain that ends with the page `latest`, and returns its new end.
-pub fn append(edit pages: PageFile, latest: Address?, entries: [Entry]) -> Address? {
-  if entries.is_empty() { return latest }
+// Adds to the chain that ends at `end`, and returns its new end.
+pub fn append(edit pages: PageFile, end: Address?, entries: [Entry]) -> Address? {
+  if entries.is_empty() { return end }
   version = pages.next_version()
-  var page = latest?.page else pages.allocate()
+  var page = end?.page else pages.allocate()
   var contents = HistoryPage { earlier: none, entries: [] }
-  if latest is some(address) { contents = pages.read<HistoryPage>(address) }
+  if end is some(address) { contents = pages.read<HistoryPage>(address) }
 
   for entry in entries {
     if contents.entries.size == max_entries {
@@ -45,8 +52,8 @@ pub fn append(edit pages: PageFile, latest: Address?, entries: [Entry]) -> Addre
 }
 
 // Oldest first.
-pub fn read_all(pages: PageFile, latest: Address?) -> List<Entry> {
-  var entries = List<Entry>(), next = latest
+pub fn read_all(pages: PageFile, end: Address?) -> List<Entry> {
+  var entries = List<Entry>(), next = end
   while next is some(address) {
     contents = pages.read<HistoryPage>(address)
     entries.append(contents.entries.reversed())

@@ -2,7 +2,8 @@
 import ./header { Header }
 import ./page_file { Address, Damaged, PageFile }
 import ./place_index { Entry, Misindexed }
-import ./register { Retag }
+import ./register
+import ./retags { Retag }
 
 // A smaller campaign has no index, since its whole register is about as quick to read.
 const min_indexed_pages = 64

@@ -1,5 +1,6 @@
 // Why a campaign refuses a tag.
-import ./register { Retag, Seedling, Tag }
+import ./register { Seedling, Tag }
+import ./retags { Retag }
 
 pub type Refusal =
   | unknown_tag(Tag)

@@ -11,7 +11,6 @@ const max_entries = 120
 
 pub type Tag = Int where it >= 0
 pub data Seedling { tag: Tag, point: Point, status: Status }
-pub data Retag { point: Point, old_tag: Tag, new_tag: Tag }
 
 // Both kinds are sorted by tag.
 pub type Node = seedlings(List<Seedling>) | directory(List<Section>)

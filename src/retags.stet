@@ -1,12 +1,17 @@
-// The lasting record of every retag, in a chain of pages. The register forgets an old tag, so this
-// is what says that a planting under it is a repeat.
+// The history of retags, in a chain of pages. The register forgets an old tag, so this is what says
+// that a planting under it is a repeat, or that a survey means the seedling that used to have it.
+//
+// history.stet keeps a chain too, and says why the two have separate code.
 import bytes { Bytes }
 import ./page_file { Address, PageFile }
-import ./register { Retag, Tag }
+import ./register { Tag }
 import ./space { Point }
 
 // The most entries that fit on a page, however large their numbers are.
 const max_entries = 100
+
+// The seedling at `point` gave up `old_tag`.
+pub data Retag { point: Point, old_tag: Tag, new_tag: Tag }
 
 data RetagPage { earlier: Address?, entries: List<Retag> }
 
@@ -28,11 +33,12 @@ pub fn Retags.find(edit self, pages: PageFile, old_tag: Tag, point: Point) -> Re
     return recent
   }
 
-  if @new_tags is none { @new_tags = read_all(pages, try @end) }
+  if @new_tags is none { @new_tags = read_new_tags(pages, try @end) }
   Retag { point, old_tag, new_tag: try @new_tags?.get((old_tag, point)) }
 }
 
-pub fn read_all(pages: PageFile, end: Address) -> Map<(Tag, Point), Tag> {
+// What each old tag became, by the latest retag that took it from a seedling at that point.
+pub fn read_new_tags(pages: PageFile, end: Address) -> Map<(Tag, Point), Tag> {
   var new_tags = Map<(Tag, Point), Tag>(), next: Address? = end
   while next is some(address) {
     contents = pages.read<RetagPage>(address)
@@ -48,11 +54,12 @@ pub fn read_all(pages: PageFile, end: Address) -> Map<(Tag, Point), Tag> {
 
 // Writes what was added, and returns the chain's new end.
 pub fn Retags.finish(take self, edit pages: PageFile) -> Address? {
-  for retag in @added { @end = append(edit pages, @end, retag) }
+  for retag in @added { @end = append_one(edit pages, @end, retag) }
   @end
 }
 
-fn append(edit pages: PageFile, end: Address?, retag: Retag) -> Address {
+// Returns the chain's new end. That's a new page if the last one was full.
+fn append_one(edit pages: PageFile, end: Address?, retag: Retag) -> Address {
   var contents = RetagPage { earlier: end, entries: [] }, reused: Size? = none
   if end is some(address) {
     last = pages.read<RetagPage>(address)
