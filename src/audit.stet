@@ -9,27 +9,27 @@ import ./space { Point }
 import ./totals { Totals, Update }
 import ./tree
 
-pub data Report { seedlings: Size = 0, boxes: Size = 0, splits: Size = 0, forced: Size = 0 }
+pub data Findings { seedlings: Size = 0, boxes: Size = 0, splits: Size = 0, forced: Size = 0 }
 
 // The tree and the register disagree about the seedlings at this point.
 pub data Miscount { point: Point }
 
-pub fn check(saved: Snapshot) -> Report {
-  var report = Report {}, unseen = Map<Point, Totals>(), misindexed: register.Tag? = none
+pub fn check(saved: Snapshot) -> Findings {
+  var found = Findings {}, unseen = Map<Point, Totals>(), misindexed: register.Tag? = none
   indexed = read_index(saved)
   register.for_each(saved.pages, saved.header.register(), seedling => {
     if indexed is some(entries)
-        and entries.get(report.seedlings) != Entry(seedling.point, seedling.tag) {
+        and entries.get(found.seedlings) != Entry(seedling.point, seedling.tag) {
       misindexed = misindexed else seedling.tag
     }
 
-    report.seedlings += 1
+    found.seedlings += 1
     unseen.get_or_insert(seedling.point, Totals {})
       .apply(Update { before: none, after: seedling.status })
   })
 
   saved.header.tree.for_each_box(saved.pages, box => {
-    report.boxes += 1
+    found.boxes += 1
     if box.level > 0 { return }
     for spot in tree.read_leaf(saved.pages, box.root).spots {
       if unseen.swap_remove(spot.point) != spot.totals { fail Miscount { point: spot.point } }
@@ -37,11 +37,11 @@ pub fn check(saved: Snapshot) -> Report {
   })
 
   if unseen.keys().first() is some(point) { fail Miscount { point } }
-  if (misindexed else indexed?.get(report.seedlings)?.tag) is some(tag) { fail Misindexed { tag } }
+  if (misindexed else indexed?.get(found.seedlings)?.tag) is some(tag) { fail Misindexed { tag } }
   if saved.header.retags is some(end) { _ = retags.read_new_tags(saved.pages, end) }
   splits = saved.splits()
-  Report {
-    ..report,
+  Findings {
+    ..found,
     splits: splits.size,
     forced: splits.count(entry => entry.split.cause is :forced),
   }

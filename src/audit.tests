@@ -15,13 +15,13 @@ fn plant_a_road(seedlings: Int = 80) {
   )
 }
 
-fn check_saved() -> Report { check(Snapshot.open("db")) }
+fn check_saved() -> Findings { check(Snapshot.open("db")) }
 
 test "every box but each level's first comes from a recorded split" {
   plant_a_road()
-  report = check_saved()
-  expect report.seedlings == 80 and report.forced > 0
-  expect report.boxes == report.splits + Snapshot.open("db").header.tree.level + 1
+  found = check_saved()
+  expect found.seedlings == 80 and found.forced > 0
+  expect found.boxes == found.splits + Snapshot.open("db").header.tree.level + 1
 }
 
 test "damage to any page is found" {

@@ -75,7 +75,7 @@ proof fn crossings_from_outside(ring: [Corner], count: Int, box: Bounds, point: 
   claim (sides(ring)[..count].count(side => passes_east(side.0, side.1, point)) % 2 == 1)
     == (count > 0
       and point.longitude < box.low.longitude
-      and is_level(ring[0], sides(ring)[count - 1].1, point))
+      and straddles_latitude(ring[0], sides(ring)[count - 1].1, point))
 
   if count > 0 {
     crossings_from_outside(ring, count - 1, box, point)
@@ -84,11 +84,13 @@ proof fn crossings_from_outside(ring: [Corner], count: Int, box: Bounds, point: 
   }
 }
 
-spec fn is_level(a: Corner, b: Corner, point: Point) -> Bool {
+// Just one of the corners is north of the point.
+spec fn straddles_latitude(a: Corner, b: Corner, point: Point) -> Bool {
   (a.latitude > point.latitude) != (b.latitude > point.latitude)
 }
 
 proof fn side_from_outside(a: Corner, b: Corner, box: Bounds, point: Point) {
   require box.has(a.on(point.day)) and box.has(b.on(point.day)) and not box.has(point)
-  claim passes_east(a, b, point) == (point.longitude < box.low.longitude and is_level(a, b, point))
+  claim passes_east(a, b, point)
+    == (point.longitude < box.low.longitude and straddles_latitude(a, b, point))
 }

@@ -118,7 +118,7 @@ table Backward | message: Str {
   days         | "--from is after --to"
 }
 
-fn Query.area(self) -> Bounds {
+fn Query.box(self) -> Bounds {
   low = Point {
     latitude: @south?.units else everywhere.low.latitude,
     longitude: @west?.units else everywhere.low.longitude,
@@ -138,7 +138,7 @@ fn Query.area(self) -> Bounds {
 }
 
 fn whole_globe(from: time.Date?, to: time.Date?) -> Bounds {
-  Query { south: none, north: none, west: none, east: none, from, to }.area()
+  Query { south: none, north: none, west: none, east: none, from, to }.box()
 }
 
 fn record_sheet(folder: Path, kind: field_sheet.Kind, file: Path) {
@@ -188,8 +188,8 @@ fn print_boxes(saved: Snapshot) {
   })
 }
 
-fn print_audit(found: audit.Report) {
-  audit.Report { seedlings, boxes, splits, forced } = found
+fn print_audit(found: audit.Findings) {
+  audit.Findings { seedlings, boxes, splits, forced } = found
   Console.print("ok: seedlings {seedlings}, boxes {boxes}, splits {splits} ({forced} forced)")
 }
 
@@ -205,7 +205,7 @@ fn run(folder: Path, command: Command) {
     :load(file) => record_sheet(folder, :plantings, file.path())
     :survey(file) => record_sheet(folder, :survey, file.path())
     :show(tag) => Console.print(notation.seedling_text(Snapshot.open(folder).find(tag)))
-    :count(query) => Console.print(notation.totals_text(Snapshot.open(folder).count(query.area())))
+    :count(query) => Console.print(notation.totals_text(Snapshot.open(folder).count(query.box())))
     :report(file, period) => print_report(folder, file.path(), period)
     :list(file, selection) => print_list(folder, file.path(), selection)
     :cascades => {
@@ -224,7 +224,7 @@ table Exit      | code: u8 {
   damaged       | 4
 }
 
-fn report(exit: Exit, message: Str) -> u8 {
+fn exit_with(exit: Exit, message: Str) -> u8 {
   io.report(exit.code, "seedlings: {system.unquoted_line(message)}")
 }
 
@@ -252,23 +252,23 @@ fn main() -> u8 {
   options = cli.read<Options>("seedlings", reject_repeats: true) catch e { return cli.report(e) }
   run(options.folder.path(), options.command) catch failure {
     return match failure {
-      Refusal(refusal) => report(:refused, refusal_text(refusal))
+      Refusal(refusal) => exit_with(:refused, refusal_text(refusal))
       field_sheet.RefusedRow(row) =>
-        report(:refused, "line {row.line}: {refusal_text(row.refusal)}")
+        exit_with(:refused, "line {row.line}: {refusal_text(row.refusal)}")
       sheets.MissingColumn(column) =>
-        report(:refused, "the sheet has no column named {column.name}")
-      area_sheet.BadOutline(bad) => report(:refused, "line {bad.line}: {bad.flaw.message}")
+        exit_with(:refused, "the sheet has no column named {column.name}")
+      area_sheet.BadOutline(bad) => exit_with(:refused, "line {bad.line}: {bad.flaw.message}")
       area_sheet.MisspelledRing(_) =>
-        report(:refused, "the heading must be ring, with no capitals or spaces")
-      csv.ParseError(e) => report(:refused, "{e}")
-      csv.RecordError(e) => report(:refused, "{e}")
-      Backward(range) => report(:bad_arguments, range.message)
-      UnknownArea(area) => report(:bad_arguments, "the sheet has no area named {area.name}")
-      io.Error(e) => report(:file_failed, "{e}")
-      Damaged(damage) => report(:damaged, damage_text(damage))
-      Misindexed(at) => report(:damaged, "the index is wrong at tag {at.tag}")
+        exit_with(:refused, "the heading must be ring, with no capitals or spaces")
+      csv.ParseError(e) => exit_with(:refused, "{e}")
+      csv.RecordError(e) => exit_with(:refused, "{e}")
+      Backward(range) => exit_with(:bad_arguments, range.message)
+      UnknownArea(area) => exit_with(:bad_arguments, "the sheet has no area named {area.name}")
+      io.Error(e) => exit_with(:file_failed, "{e}")
+      Damaged(damage) => exit_with(:damaged, damage_text(damage))
+      Misindexed(at) => exit_with(:damaged, "the index is wrong at tag {at.tag}")
       audit.Miscount(at) =>
-        report(:damaged, "the totals are wrong at {notation.point_text(at.point)}")
+        exit_with(:damaged, "the totals are wrong at {notation.point_text(at.point)}")
     }
   }
 

@@ -35,7 +35,7 @@ pub fn Register.find(edit self, pages: PageFile, tag: Tag) -> Seedling? {
     match @nodes.get(address.page) {
       :directory(sections) => address = sections[section_of(sections, tag)].address()
       :seedlings(seedlings) => {
-        nearest = try seedlings.get(place_of(seedlings, tag))
+        nearest = try seedlings.get(slot_of(seedlings, tag))
         return if nearest.tag == tag { nearest } else { none }
       }
     }
@@ -50,7 +50,8 @@ fn section_of(sections: [Section], tag: Tag) -> Int {
   sections.partition_point(section => section.first <= tag) - 1
 }
 
-fn place_of(seedlings: [Seedling], tag: Tag) -> Int {
+// Where the tag is in the list, or would be inserted.
+fn slot_of(seedlings: [Seedling], tag: Tag) -> Int {
   seedlings.partition_point(seedling => seedling.tag < tag)
 }
 
@@ -88,7 +89,7 @@ fn Register.put_below(
       changed.insert(at, try added)
     }
   } else if edit @nodes.change(page) is :seedlings(seedlings) {
-    at = place_of(seedlings, seedling.tag)
+    at = slot_of(seedlings, seedling.tag)
     if seedlings.get(at)?.tag == seedling.tag {
       seedlings[at] = seedling
     } else {

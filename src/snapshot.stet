@@ -19,7 +19,7 @@ pub fn Snapshot.open(folder: Path) -> Snapshot {
   Snapshot { header: read_header(pages), pages }
 }
 
-pub fn Snapshot.count(self, area: Bounds) -> Totals { @header.tree.count(@pages, area) }
+pub fn Snapshot.count(self, box: Bounds) -> Totals { @header.tree.count(@pages, box) }
 
 pub fn Snapshot.count_by_area(self, areas: [Area], period: Bounds) -> Breakdown {
   breakdown.count(@header.tree, @pages, areas, period)
