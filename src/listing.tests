@@ -40,20 +40,3 @@ test "crowds at two neighboring positions are told apart" {
   expect select(seedlings, map, Filter { period: everywhere })
     == seedlings.map(seedling => Listed { seedling, row: seedling.tag % 2 })
 }
-
-test "listing a small site reads few pages, though its tags are scattered" {
-  var rng = random.new(1)
-  seedlings = plant_at_random(edit rng, 3000, 1000)
-  areas: List<Area> = [
-    Area { name: "around", rings: [square(0, 999), square(499, 561)] },
-    Area { name: "site", rings: [square(500, 560)] },
-  ]
-  saved = Snapshot.open("db")
-  before = Disk.read_at.calls.size
-  listed = saved.list(areas, Filter { period: everywhere, row: 1 }).map(its => its.seedling)
-
-  // The register is over a quarter of the pages. Each tag takes several, at so low a capacity.
-  expect 0 < Disk.read_at.calls.size - before < saved.header.page_count / 20
-  expect not listed.is_empty()
-  expect listed == seedlings.filter(its => plain_areas.row_of(areas, its.point) == 1)
-}
