@@ -1,16 +1,5 @@
-# For the scripts that time reports and lists of a million seedlings, by the areas of areas.sh.
-set -eu
-export LC_ALL=C
-
-awk 'BEGIN {
-  print "area,latitude,longitude"
-  for (area = 0; area < 1000; area++)
-    for (corner = 0; corner < 500; corner++) {
-      y = 2490 * int(area / 40) + 10 * (corner < 250 ? corner : 499 - corner)
-      x = 2000 * (area % 40 + (corner >= 250)) + y % 20
-      printf "w%d,%.4f,%.4f\n", area, 4 + y / 10000, 34 + x / 10000
-    }
-}' > areas.csv
+# For the scripts that time reports and lists of a million seedlings.
+. "$(dirname "$0")/area_grid"
 
 # A command needs a second or two. The limit is on processor time, so a busy machine can meet it.
 quickly() {
@@ -30,7 +19,7 @@ try_layout() {
     }
   }' > sheet.csv
 
-  # Each seedling's tag, day and area. One on a border belongs to the area to the south or the west.
+  # Each seedling's tag, day and area, in whole units that are 1,000 times finer than the grid's.
   awk -F, 'NR > 1 {
     y = int($2 * 1e7 + 0.5) - 4e7
     x = int($3 * 1e7 + 0.5) - 34e7 - (y % 20000 < 10000 ? y % 20000 : 20000 - y % 20000)

@@ -1,15 +1,10 @@
 #!/bin/sh
 # Reports and lists a million seedlings by 1,000 neighboring areas of 500 corners each, and compares
 # the output with awk's, which knows each seedling's area from how the borders were drawn.
-set -eu
-export LC_ALL=C
+. "$(dirname "$0")/area_grid"
 
-# Positions are in units of 0.0001 degrees. The areas are 25 rows of 40, each 2,490 units high and
-# 2,000 wide. Their sides zigzag at 45 degrees, so some seedlings stand exactly on a border, and
-# those belong to the area to the south or the west, which comes first.
-awk '
-function zigzag(y) { return y % 20 < 10 ? y % 20 : 20 - y % 20 }
-function position(y, x) { return sprintf("%.10g,%.10g", 4 + y / 10000, 34 + x / 10000) }
+# Seedlings stand on the grid's own units, so some are exactly on a border.
+awk "$grid_functions"'
 function report(name,    survived, checked, rate) {
   survived = of[name, "survived"]
   checked = survived + of[name, "died"]
@@ -18,14 +13,6 @@ function report(name,    survived, checked, rate) {
     survived, of[name, "died"], of[name, "unchecked"], rate > "report.csv"
 }
 BEGIN {
-  print "area,latitude,longitude" > "areas.csv"
-  for (area = 0; area < 1000; area++)
-    for (corner = 0; corner < 500; corner++) {
-      y = 2490 * int(area / 40) + 10 * (corner < 250 ? corner : 499 - corner)
-      x = 2000 * (area % 40 + (corner >= 250)) + zigzag(y)
-      print "w" area "," position(y, x) > "areas.csv"
-    }
-
   srand(1)
   split("survived died unchecked", statuses)
   print "tag,latitude,longitude,day,status,area" > "list.csv"
