@@ -1,25 +1,41 @@
 # Seedling Counts by Area
 
-A storage engine for a planting campaign, and a command that drives it. Record each seedling's
-position and planting day, mark whether it survived, and get the counts for any rectangle or
-named outline, and any period. It's written in Stet.
+This program keeps the records of a tree-planting campaign. Coordinators record each seedling's
+position and planting day, and later mark whether it survived. It then says how many were planted
+and how many survived, in any rectangle or named area, and for any period. It's a command with its
+own storage engine, written in Stet, and it keeps each campaign in a folder.
 
-## Running it
+## A first campaign
+
+Build the program, and go to a folder where you can try it.
 
     stet build
     cp tmp/main tmp/seedlings && cd tmp
 
+Start a campaign in the folder `entoto`. Each seedling has a *tag*, a whole number that you choose.
+Plant one by hand, and then two more from a *sheet*, which is a CSV file with a row of headings. The
+lines that start with `#` show what's printed.
+
     ./seedlings entoto init
     ./seedlings entoto plant 1 9.0872 38.7636 2026-07-17
-    ./seedlings entoto mark 1 survived
+    printf '%s\n' tag,latitude,longitude,day \
+      2,9.0875,38.7641,2026-07-17 3,11.5936,37.3908,2026-07-29 > planted.csv
+    ./seedlings entoto load planted.csv
+    # 2 recorded, 0 already known
 
-    printf '%s\n' tag,latitude,longitude,day,status \
-      2,9.0875,38.7641,2026-07-17,died 3,11.5936,37.3908,2026-07-29,survived > sheet.csv
-    ./seedlings entoto load sheet.csv
-    ./seedlings entoto survey sheet.csv
+Some months later, record which of them survived. That too can be done by hand or from a sheet.
+
+    ./seedlings entoto mark 1 survived
+    printf '%s\n' tag,status 2,died 3,survived > survey.csv
+    ./seedlings entoto survey survey.csv
+    # 2 recorded, 0 already known
+
+Count the seedlings that were planted in a rectangle, up to the end of July.
 
     ./seedlings entoto count --south 9 --north 9.1 --west 38.7 --east 38.8 --to 2026-07-31
     # 2 planted, 1 survived, 1 died, 0 unchecked
+
+For a report, give the corners of each area in a sheet. A list names the seedlings behind a figure.
 
     printf '%s\n' area,latitude,longitude Entoto,9,38.7 Entoto,9.2,38.75 Entoto,9,38.9 > areas.csv
     ./seedlings entoto report areas.csv
@@ -32,34 +48,72 @@ named outline, and any period. It's written in Stet.
     # tag,latitude,longitude,day,status,area
     # 2,9.0875,38.7641,2026-07-17,died,Entoto
 
-| `seedlings DIR` … | |
+## Commands
+
+| `seedlings DIR` … | What it does |
 |-|-|
-| `init [--capacity N]` | Starts a campaign. With a capacity as low as 8, you can soon see cascades. |
-| `plant TAG LATITUDE LONGITUDE DAY` | Records a seedling, under a whole number that you choose. |
+| `init [--capacity N]` | Starts a campaign. With a capacity as low as 8, you can soon see pages split. |
+| `plant TAG LATITUDE LONGITUDE DAY` | Records a seedling. |
 | `mark TAG STATUS` | Marks it `survived`, `died` or `unchecked`, in place of any earlier mark. |
 | `retag OLD NEW` | Gives the seedling with the tag OLD the tag NEW, unless another has that. |
-| `load FILE`, `survey FILE` | Plant or mark all of a CSV file's rows, or none. Spare columns are ignored. |
-| `count` | Takes any of `--south --north --west --east --from --to`. Edges are included. |
-| `report FILE` | Counts by the outlines in a CSV file. Takes `--from` and `--to`. |
-| `list FILE` | Prints those seedlings by tag, as a sheet. Also takes `--area` and `--status`. |
+| `load FILE`, `survey FILE` | Plant or mark all of a sheet's rows, or none. |
+| `count` | Counts within any of `--south --north --west --east --from --to`. Edges are included. |
+| `report FILE` | Counts by the outlines in a sheet. It takes `--from` and `--to`. |
+| `list FILE` | Prints those seedlings by tag, as a sheet. It also takes `--area` and `--status`. |
 | `show TAG` | Prints one seedling. |
 | `boxes`, `cascades` | Print the tree with its totals, and each split with those that it forced. |
 | `check` | Reads every page, and compares the totals and the index with every seedling. |
 
 Degrees have up to seven decimal places, and days are Gregorian. No option may be given twice.
 
+### Exit codes
+
 The exit code is 1 for a refused tag or sheet, 2 for a wrong argument, 3 for a failed file operation
 and 4 for damaged data. After a 3, the change may or may not have been saved, so run it again before
 making any other. If the output can't be written, the code is 101, or 141 for a closed pipe, and any
 change stays saved.
 
-A retag frees the old tag for another seedling. So a repeated retag is refused, even after a 3 that
-saved it, and `show NEW` says whether it's done. Correct your sheets too: a planting with the old
-tag and the retagged seedling's very position and day is refused, since it would count that seedling
-twice. If it really is another one, plant it under a spare tag and retag it.
+## Sheets
 
-A survey is refused too if a row has a seedling's former tag with its very `latitude`, `longitude`
-and `day`, unless the tag's present holder has those as well. Every other row goes by its tag alone,
+| Command | The columns that it needs | The columns that it may use |
+|-|-|-|
+| `load` | `tag`, `latitude`, `longitude`, `day` | |
+| `survey` | `tag`, `status` | `latitude`, `longitude`, `day` |
+| `report`, `list` | `area`, `latitude`, `longitude` | `ring` |
+
+Columns may come in any order, and their headings are matched exactly. Any other column is *spare*,
+and is ignored.
+
+### Outlines of areas
+
+A sheet of outlines has a row for each corner. Rows with the same area and ring are joined in order
+by straight edges, the last to the first, and need three different corners. You only need `ring` if
+an area has holes or separate parts. A sheet without it is refused if a heading differs from `ring`
+only by capitals or surrounding spaces. Any other heading is spare, even `rings` or `part`.
+
+An area holds its edges, and any position from which a ray crosses them an odd number of times. A
+seedling belongs to the first area that holds it, or else to `(elsewhere)`. Survival is the
+percentage of the checked seedlings that survived, with halves rounded up.
+
+An area's name is any UTF-8 text but `(elsewhere)` and `(total)`, and is matched exactly. Write
+`--area=NAME` if it starts with a dash.
+
+## Correcting a tag
+
+A retag frees the old tag for another seedling. So a repeated retag is refused, even after an exit
+code of 3 that saved it, and `show NEW` says whether it's done. `cascades` goes on printing each tag
+as it was when the split happened.
+
+### Old plantings
+
+After a retag, correct your sheets too. A planting with the old tag and the retagged seedling's very
+position and day is refused, since it would count that seedling twice. If it really is another one,
+plant it under a spare tag and retag it.
+
+### Old surveys
+
+A survey is refused if a row has a seedling's former tag with its very `latitude`, `longitude` and
+`day`, unless the tag's present holder has those as well. Every other row goes by its tag alone,
 even if its position or day is missing, blank, unreadable or different, and so do `mark` and
 `retag`. So those aren't safe to repeat once the tag has passed to another seedling.
 
@@ -67,26 +121,57 @@ Only those three exact headings guard against an old survey. A column headed `La
 or `Day` is spare, and doesn't get the survey refused. Without all three exact headings, its rows go
 by their tags alone.
 
-A sheet of outlines has a row for each corner, with `area`, `latitude`, `longitude` and, for holes
-or separate parts, `ring`. A sheet without `ring` is refused if a heading differs from that only by
-capitals or surrounding spaces. Any other heading is spare, even `rings` or `part`.
+## Limits to know about
 
-Rows with the same area and ring are joined in order by straight edges, the last to the first, and
-need three different corners. An area holds its edges, and any position from which a ray crosses
-them an odd number of times. A seedling belongs to the first area that holds it, or else to
-`(elsewhere)`. Survival is the percentage of the checked that survived, with halves rounded up.
-Names are any UTF-8 but `(elsewhere)` and `(total)`, and are matched exactly. Write `--area=NAME` if
-one starts with a dash.
+### Mistakes that aren't caught
+
+A seedling can't be removed, and its position and day can't be corrected, so take care with these.
+
+- **Retag before you load a corrected sheet.** Otherwise the seedling is recorded twice, for good.
+- **A sheet that's cut short in its last number can plant a seedling in the wrong place.** A last
+  row that ends in `,3` in place of `,38.7636` is still valid.
+- **Ditto marks (`"`) in a spare column can swallow rows.** CSV reads all that lies between two of
+  them as one cell, so compare the number recorded with the number that you expect.
+- **`load` ignores a `status` column.** Give the same sheet to `survey` to record the statuses.
+- **A heading that isn't UTF-8 is always spare,** even `ring` followed by a Windows-1252 no-break
+  space. Such a sheet isn't refused, and each area's rings are joined into one.
+
+### Looking after a campaign
+
+- **Stop all commands before you restore a backup.** One that's still writing can spoil it.
+- **Never delete `DIR/journal`.** The next command that writes finishes its work and removes it.
+- **A writer can be kept waiting.** Commands that only read run side by side, and one that writes
+  waits for all others, however long. That includes readers that start after it, and a `boxes` whose
+  output nobody reads.
+- **A DIR that ends in `/.` exits with 3.** Leave that ending off.
+- **A damaged page in the history of splits or of retags can stop planting,** and nothing mends it.
+  The way out is to `list` the seedlings, and then `load` and `survey` that list into a new
+  campaign, as below. The new campaign forgets former tags, so it won't refuse an old sheet.
+
+```
+echo area,latitude,longitude > no-areas.csv
+./seedlings entoto list no-areas.csv > all.csv
+./seedlings rebuilt init
+./seedlings rebuilt load all.csv
+./seedlings rebuilt survey all.csv
+```
 
 ## How it works
 
-`DIR/pages` holds checksummed pages of 4 KB: the K-D-B tree, a register of seedlings by tag, an
-index of tags by position, and the histories of splits and of retags. A full page is cut in two,
-which may overfill its parent, and which splits every box below that the cut goes through. Of the
-cuts that leave neither half over two thirds of the entries, or else come closest to that, the
+The file `DIR/pages` is made of checksummed pages of 4 KB. Its first page, the *header*, says where
+to find the rest:
+
+- The *tree* is a K-D-B tree. It divides positions and days into boxes that never overlap. Each box
+  has a page, and an upper page has the smaller boxes inside its own, with their totals.
+- The *register* has every seedling by its tag.
+- The *index* has every tag by its position.
+- Two *histories* have every split and every retag.
+
+A full page of the tree is cut in two. That may overfill its parent, and it splits every box below
+that the cut goes through, which together make a *cascade*. A cut is *balanced* if it leaves neither
+half with over two thirds of the entries, or else comes closest to that. Of the balanced cuts, the
 engine takes one that forces the fewest splits. A command saves all of its changed pages in
-`DIR/journal` before it overwrites any, so a kill can't leave half a cascade. Never delete that
-file: the next command that writes finishes its work and removes it.
+`DIR/journal` before it overwrites any, so a kill can't leave half a cascade.
 
 Each page has a version, the number of the change that last wrote it, and whatever points to the
 page names that too. A campaign from before versions, the index or retags still opens, but once it
@@ -99,9 +184,23 @@ positions in the same way, and then their tags in the index. A campaign gets tha
 command that writes once it has 64 pages. Until then, and without `--area`, `list` reads the whole
 register.
 
-To read the code, start at src/campaign.stet, and then src/tree_editor.stet for the cascade.
-`stet doc src/tree_editor.stet --code` prints that without its proofs. For outlines, start at
-src/breakdown.stet, src/listing.stet and src/placing.stet.
+### Reading the code
+
+| To read about | Start at |
+|-|-|
+| The commands and their messages | src/main.stet |
+| Changing a campaign, and reading one | src/campaign.stet, src/snapshot.stet |
+| The cascade | src/tree_editor.stet |
+| Pages, versions and the journal | src/page_file.stet, src/header.stet |
+| Sheets | src/sheets.stet, src/field_sheet.stet, src/area_sheet.stet |
+| Reports and lists | src/breakdown.stet, src/listing.stet, src/placing.stet |
+
+`stet doc FILE --code` prints a file without its proofs. A module's tests are beside it, the tests
+of whole commands are in src/main.tests and src/commands/, and the scripts in test/ try the built
+program. To check everything, run `stet prove --thorough` and `stet test --thorough --scripts`.
+NOTES.md has the rules that must always hold.
+
+### Speed and size
 
 These figures are for a million seedlings, planted 20 at a time on days scattered over eight
 seasons, and a grid of 1,000 neighboring areas of 500 corners. A small site has about 300 seedlings.
@@ -124,75 +223,97 @@ one exact diagonal line took from 395 to 790 MB of disk, depending on their days
 
 ## What's proved, and what's only tested
 
-Most of the proofs are about one command's work in memory. They suppose that the tree which it reads
-is *sound*: each upper page has its children's true boxes, and the true totals of the seedlings below
-them (src/soundness.stet). They say that an answer is right if one is given. They don't rule out a
-wrong refusal, a false report of damage, a panic or a long wait.
+Stet's compiler checks each proof for every possible input, while a test tries only some. Most of
+the proofs here are about one command's work in memory. They suppose that the tree which it starts
+from is *sound*, meaning that each upper page has the true boxes and totals of what's below it. They
+say that an answer is right if one is given. They don't rule out a wrong refusal, a false report of
+damage, a crash or a long wait.
 
-**Proved**
-- Child boxes cover their parent exactly, with no overlap, on every upper page that's made, changed
-  or accepted from the disk.
-- A new tree is sound, and stays sound after a planting or a mark, however far the splits cascade.
-- A planting adds one seedling to the areas that hold it, and changes no other count. A mark moves
-  one from its old status to the new, going by the position and status in the register.
-- A planting or a mark is skipped only if the register says that it has it already. Otherwise it's
-  given to both the tree and the register.
-- A mark that comes with a position and a day changes a seedling planted elsewhere, or on another
-  day, only if the history of retags says that no seedling gave up that tag at that position and day.
-- A retag changes no box or total of the tree, which is all that counts and reports go by. It asks
-  the register to remove just the old tag, and to add that seedling, with the same position, day and
-  status, under a tag that the register says is free.
-- A count matches checking every seedling in the tree.
-- Each row of a report matches checking every seedling in the tree against the outlines, by exact
-  arithmetic and a ray due east (src/holding.stet). The rows add up to the total, which is the
-  period's count. Survival is rounded to the nearest tenth, halves up.
-- A list fetches seedlings from the register, and keeps just those of its period, area and status.
-  It puts them in the order of their tags, and gives each the area that a report would. With
-  `--area`, the search of the tree misses no position where that area has a seedling.
+### Proved
+
+**Counts, reports and lists**
+- A count is what you'd get by checking every seedling in the tree.
+- Each row of a report is what you'd get by checking every seedling in the tree against the
+  outlines, with exact arithmetic and a ray due east. The rows add up to the total, which is the
+  period's count. Survival is rounded to the nearest tenth, with halves rounded up.
+- Of the seedlings that a list has fetched, it keeps just those of its period, area and status. It
+  puts them in the order of their tags, and gives each the area that a report would. With `--area`,
+  it misses no position where that area has a seedling. Fetching the seedlings is only tested.
 - `report` and `list` write to no file, and print nothing on standard output if they fail.
+
+**Planting, marking and retagging**
+
+These go by what the register and the history of retags say of a tag. That they say the right thing
+is only tested.
+- A planting adds one seedling to every count that should include it, and changes no other count. A
+  mark moves one seedling from its old status to the new.
+- A planting or a mark is skipped only if the register has it already. Otherwise it's given to both
+  the tree and the register.
+- A planting isn't counted if its tag is in use, or if a seedling with that position and day gave
+  the tag up.
+- A survey's row with a seedling's former tag, position and day never marks one that was planted
+  elsewhere or on another day.
+- A retag changes no figure of a count or a report. It asks the register to remove just the old tag,
+  and to add that seedling, with the same position, day and status, under a tag that's free.
+
+**Boxes and splits**
+- The boxes on an upper page cover that page's own box exactly, with no overlap. That's so whenever
+  a page is made, changed or accepted from the disk.
+- A new tree is sound, and stays sound after a planting or a mark, however far the splits cascade.
 - When a full page is split, the chosen cut is balanced, and leaves both halves smaller than the
   page was. No other balanced cut that was considered would force fewer splits below. Making the cut
   forces just as many splits, and leaves as many entries in each half, as were reckoned.
+
+**Saving**
 - No command saves a cascade that failed partway.
+- A change hands over every page of the tree and the register that it changed for saving, and leaves
+  a header that names the new tree, register, index and histories.
 - A save puts all of the pages that it's given in the journal, writes each in its place in the file,
-  syncs them, and only then removes the journal. Apart from `init`, nothing writes in any other way.
-- A page that's read back unchanged passes its check. It never passes as another version, and a
-  blank page never passes.
+  waits until they're on the disk, and only then removes the journal. Apart from `init`, nothing
+  writes in any other way.
+- A page that's read back unchanged is accepted by its checksum. It never passes for another version
+  of itself, and a blank page never passes.
 
-**Checked on every read:** a page's checksum, that it's the version that its parent names, and that
-a page of the tree has the box and the totals that its parent gives it. So a page that has gone back
-to an older version is refused, whatever its kind. An old header is caught by the root or the length
-that it names. A journal has to fit the header and the file's length, and may replace no page of a
-later change. Only `check` reads every page, and compares the tree and the index with the register.
-NOTES.md says what can't be noticed.
+### Checked on every read
 
-**Only tested**
-- That the next command reads the tree as this one left it, so that counts stay right once a
-  planting, a mark or a retag is saved. It's proved that the changed pages of the tree and the
-  register are put up for saving, under a header that names the new roots. It isn't proved that the
-  register, the index and the histories keep off the tree's pages and each other's, or that each
-  link names the right version.
-- That the register finds each tag, and so that no seedling is planted twice. It's only proved that
-  a tag which it finds isn't planted again.
-- That the register and the index carry out a retag, and change no other seedling.
-- That the history of retags finds each one, and so that no seedling is planted again under its old
-  tag, and no old survey marks another. It's only proved that a planting or a mark which it finds
-  isn't recorded.
-- That the register and the index give a list each of its seedlings once, and so that it names
-  exactly those that a report counts.
-- That a ray in another direction gives the same areas, and that a small site takes few pages.
-- That reports and lists are quick whatever the order of loading. Seven ordered layouts of a million
+Each page has to have the right checksum, and to be the version that its parent names. A page of the
+tree also has to have the box and the totals that its parent gives it. So a page that has gone back
+to an older version is refused, whatever its kind. An old header is caught by the top of the tree or
+the length of file that it names. A journal has to fit the header and the file's length, and may
+replace no page of a later change. Only `check` reads every page, and compares the tree and the
+index with the register. NOTES.md says what can't be noticed.
+
+### Only tested
+
+**Answers**
+- Arguments and sheets are read rightly, and counts, reports, lists and splits are printed rightly.
+  They're compared with plain lists, and with awk on a million seedlings.
+- A list fetches each of its seedlings once, and so names exactly those that a report counts.
+- A ray in another direction gives the same areas.
+
+**Tags**
+- The register finds each tag, so no seedling is planted twice.
+- A retag is carried out in the register and the index, and changes no other seedling.
+- The history finds each retag, so no seedling is planted again under its old tag, and no old survey
+  marks another.
+
+**Boxes and splits**
+- An upper page has no better cut than those that were considered.
+- Every page that overflows is split, every split is in the history, and a full page fits in 4 KB.
+
+**Saving and damage**
+- The next command reads the tree as this one left it, so counts stay right once a planting, a mark
+  or a retag is saved. It isn't proved that the parts of the file keep off each other's pages, or
+  that whatever points to a page names the right version.
+- A command is all or nothing. It's tried with a simulated kill, power cut and disk failure at each
+  file operation, and with real kills. The journal also has to mend any mix of lost, torn, blank and
+  garbled pages.
+- Commands that run at once act as if they took turns.
+- Damage is noticed. Each page in turn has a bit flipped, and is put back to an older version, whole
+  or in half. Random sets of pages are put back together too, and an old journal is tried amid other
+  damage.
+
+**Speed**
+- A report or a list of a small site reads few pages.
+- Reports and lists are quick whatever the order of loading. Seven ordered layouts of a million
   seedlings are timed.
-- That arguments and sheets are read and passed on rightly, and that counts, reports, lists and the
-  history are printed rightly. These are compared with plain lists, and with awk on a million
-  seedlings.
-- That an upper page has no better cut than those that were considered.
-- That every page that overflows is split, and every split is in the history.
-- That a full page fits in 4 KB.
-- That a command is all or nothing. It's tried with a simulated kill, power cut and disk failure at
-  each file operation, and with real kills. The journal also has to mend any mix of lost, torn,
-  blank and garbled pages.
-- That commands which run at once act as if they took turns.
-- That damage is noticed. Each page in turn has a bit flipped, and is put back to an older version,
-  whole or in half. Random sets of pages are put back together too, and an old journal is tried
-  amid other damage.
