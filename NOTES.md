@@ -45,32 +45,30 @@ Rules 5 and 6 stop where nothing in the file can tell:
   older copy of it can pass for it, and only `check` may notice. No such campaign is in use.
 
 ## Other rules
-- If no cut leaves both halves within two thirds of a page's entries, only the closest qualify. A
-  box that's cut counts in both halves.
-- A branch considers every cut along a child's edge. If several balanced cuts force equally few
-  splits, the evenest wins.
-- A leaf considers the evenest cut on each axis. Among the balanced ones, the axes take turns.
-- A seedling that lies on a cut goes to the north, the east or the later side.
+### Commands
 - Any position on the globe and any day, even a future one, is accepted. An area can't cross the
   180th meridian, and a range that runs backward is refused.
-- A seedling's position and day can't be corrected, and it can't be removed.
-- A retag that has succeeded is refused if it's repeated, since no seedling has the old tag.
-- `cascades` prints each tag as it was when the split happened.
-- Giving a seedling the tag that it has only reads, so it doesn't make a missing index. Any other
-  retag that succeeds does, like any `plant`, `mark`, `load` or `survey`, even a repeat.
-- A ring's label is compared byte for byte, needn't be UTF-8, and may be empty.
-- A ring whose corners are all in one line is accepted, and holds just its edges.
-- A sheet of outlines is refused for its first bad row, or else for its first ring that's too short.
-- In a name, a line break is a CR or an LF. Spaces count, so a name of only spaces isn't empty.
-- If a damaged page of the register stops the index from being made, the command says so on standard
-  error, and does its own work all the same.
+- `init` succeeds again on an empty campaign of the same capacity, and refuses any other campaign.
+- A `plant`, `mark`, `load`, `survey` or `retag` that succeeds makes a missing index, even if it's a
+  repeat, but giving a seedling the tag that it has only reads. If a damaged page of the register
+  stops the index from being made, the command says so on standard error, and does its own work.
+
+### Sheets
 - A survey's position and day are readable just if `load` would accept them, so not with spaces
   around them. A row that's refused for its former tag is refused even if it would change nothing.
 - If a survey names a seedling twice, its last row wins. Each row that changes its status counts as
   recorded, even when the survey is repeated.
-- `init` succeeds again on an empty campaign of the same capacity, and refuses any other campaign.
-- Commands that only read run side by side. One that writes waits for all others, however long. That
-  includes a `boxes` whose output nobody is reading.
-- A journal is refused if it would replace a page whose version is later by less than 2^31. It does
-  replace a page that's damaged, or that the disk can't read.
+- A ring's label is compared byte for byte, needn't be UTF-8, and may be empty.
+- A ring whose corners are all in one line is accepted, and holds just its edges.
+- A sheet of outlines is refused for its first bad row, or else for its first ring that's too short.
+- An area's name can't be empty, but may be only spaces. It's printed in quotes just if it has a
+  comma, a quote, a CR or an LF.
+
+### Pages
+- An upper page considers every cut along a child's edge, and a box that's cut counts in both
+  halves. If several balanced cuts force equally few splits, the evenest wins.
+- A leaf considers the evenest cut on each axis. Among the balanced ones, the axes take turns.
+- A seedling that lies on a cut goes to the north, the east or the later side.
 - Pages are never merged or freed, so a forced split or a retag may leave an empty page for good.
+- For a journal, a page is from a later change if its version is ahead by less than 2^31. A journal
+  does replace a page that's damaged, or that the disk can't read.
