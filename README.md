@@ -251,10 +251,11 @@ is only tested.
   the tree and the register.
 - A planting isn't counted if its tag is in use, or if a seedling with that position and day gave
   the tag up.
-- A survey's row with a seedling's former tag, position and day never marks one that was planted
-  elsewhere or on another day.
-- A retag changes no figure of a count or a report. It asks the register to remove just the old tag,
-  and to add that seedling, with the same position, day and status, under a tag that's free.
+- A mark that comes with a seedling's former tag, position and day never changes one that was
+  planted elsewhere or on another day. Reading those from a survey's row is only tested.
+- A retag changes no box or total of the tree, which is all that counts and reports go by. It asks
+  the register to remove just the old tag, and to add that seedling, with the same position, day and
+  status, under a tag that's free.
 
 **Boxes and splits**
 - The boxes on an upper page cover that page's own box exactly, with no overlap. That's so whenever
@@ -286,8 +287,8 @@ index with the register. NOTES.md says what can't be noticed.
 ### Only tested
 
 **Answers**
-- Arguments and sheets are read rightly, and counts, reports, lists and splits are printed rightly.
-  They're compared with plain lists, and with awk on a million seedlings.
+- Arguments and sheets are read and passed on rightly, and counts, reports, lists and splits are
+  printed rightly. They're compared with plain lists, and with awk on a million seedlings.
 - A list fetches each of its seedlings once, and so names exactly those that a report counts.
 - A ray in another direction gives the same areas.
 
